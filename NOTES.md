@@ -1,0 +1,22 @@
+# Notes
+
+## Open questions
+The spec is a short brief. These are the readings that were chosen, for the owner to confirm.
+- **Is "capacity" a count of keys or of children?** It's the most keys that a node may hold, so
+  capacity 2 is a 2-3 tree. A node other than the root is short below half of that, rounded down.
+- **Does a full node split on the way down, or once it overflows?** Once it overflows, since that
+  works for every capacity, and shows the class why the split is needed.
+- **What is "as little as it can"?** It's judged a scene at a time, from the leaves up. The leaves
+  that a scene doesn't change move the least total distance that makes room. A node above them then
+  moves only as far as it must to stay over the middle of its children.
+
+## Rules that must always hold
+1. After every operation the keys are in order, and they're the ones that were inserted and not
+   since deleted.
+2. After every operation all leaves are at the same depth, and no node is overfull or short.
+3. A short node borrows whenever a neighbor can spare a key, and merges only otherwise.
+4. Each stored key is drawn exactly once, in every scene.
+5. Every key can be followed by eye: at most one travels between levels in a scene, none jumps, and
+   none comes to rest on another.
+6. A branch that a scene doesn't affect moves no further than it must.
+7. The questions come at the most eventful operations, and their answers are what then happens.
