@@ -1,0 +1,102 @@
+// Reads the lecturer's list of operations, such as "start 10 20, insert 30 40, delete 20".
+
+pub table Verb | title: Str {
+  insert       | "Insert"
+  delete       | "Delete"
+  search       | "Search for"
+}
+
+pub data Operation { verb: Verb, key: Int }
+
+pub fn Operation.title(self) -> Text { "{@verb.title} {@key}" }
+
+pub data Script {
+  start: List<Int> = [],  // These are inserted before the animation begins.
+  operations: List<Operation> = [],
+}
+
+pub type Problem =
+  | unknown_word(Text)
+  | key_too_large(Text)
+  | key_without_verb(Int)
+  | verb_without_key(Text)
+  | late_start
+
+pub data Mistake { line: Int, problem: Problem }
+
+pub fn Mistake.message(self) -> Text {
+  reason: Text = match @problem {
+    :unknown_word(word) =>
+      "expected insert, delete, search, start or a whole number, but found \"{word}\""
+    :key_too_large(word) => "{word} doesn't fit in a 64-bit key"
+    :key_without_verb(key) => "{key} needs insert, delete, search or start before it"
+    :verb_without_key(word) => "{word} needs at least one key after it"
+    :late_start => "start has to come before the first operation"
+  }
+
+  "line {@line}: {reason}"
+}
+
+type Word { text: Str, line: Int }
+
+const separators = ascii_set(" \t\r,;")
+
+fn words_of(text: Str) -> List<Word> {
+  var words = List<Word>()
+  for index, line in text.lines() {
+    (code, _) = line.cut('#')
+    for part in code.split_in(separators) {
+      if not part.is_empty() { words.push(Word { text: part, line: index + 1 }) }
+    }
+  }
+
+  words
+}
+
+fn Word.mistake(self, take problem: Problem) -> Mistake { Mistake { line: @line, problem } }
+
+// Returns none for a word that isn't written as a number.
+fn Word.key(self) -> Int? {
+  if @text.to_int() is some(key) { return key }
+  digits = @text.strip_prefix("-") else @text.trim_prefix("+")
+  if not digits.is_empty() and digits.bytes.all(byte => byte.is_digit()) {
+    fail @mistake(:key_too_large(@text))
+  }
+
+  none
+}
+
+// A heading says what to do with the keys that follow it.
+type Heading = start | perform(Verb)
+
+fn Word.heading(self) -> Heading {
+  name = @text.lower_ascii()
+  if name == "start" { return :start }
+  :perform(Verb.from_name(name) else fail @mistake(:unknown_word(@text)))
+}
+
+pub fn parse(text: Str) -> Script {
+  words = words_of(text)
+  var script = Script {}, heading: Heading? = none
+  for index, word in words {
+    if word.key() is some(key) {
+      match heading else fail word.mistake(:key_without_verb(key)) {
+        :start => script.start.push(key)
+        :perform(verb) => script.operations.push(Operation { verb, key })
+      }
+
+      continue
+    }
+
+    heading = word.heading()
+    if heading == :start and not script.operations.is_empty() { fail word.mistake(:late_start) }
+
+    next = words.get(index + 1) else fail word.mistake(:verb_without_key(word.text))
+    if next.key() is none {
+      _ = next.heading()  // A mistyped key is the likelier mistake, so report that first.
+      fail word.mistake(:verb_without_key(word.text))
+    }
+  }
+
+  script
+}

@@ -1,0 +1,32 @@
+fn complaint(text: Str) -> Text {
+  _ = parse(text) catch mistake { return mistake.message() }
+  "accepted"
+}
+
+test "a verb applies to every key after it, across commas, lines and comments" {
+  script = parse("start 1, 2 # the first tree\r\nInsert 30\n  -4; search +7")
+  expect script.start == [1, 2]
+  expect script.operations.map(operation => operation.title())
+    == ["Insert 30", "Insert -4", "Search for 7"]
+}
+
+expect parse("# nothing\n") == Script {}
+expect parse("\u{feff}start 1").start == [1]
+
+test "any list of operations reads back as it was written" (operations: List<Operation>) {
+  lines = operations.map(operation => "{operation.verb.name} {operation.key}")
+  expect parse(lines.join("\n")) == Script { operations }
+}
+
+test "each mistake is reported with its line" {
+  expect complaint("insert 1\n\ninsert 2.5")
+    == "line 3: expected insert, delete, search, start or a whole number, but found \"2.5\""
+  expect complaint("insert 9223372036854775808")
+    == "line 1: 9223372036854775808 doesn't fit in a 64-bit key"
+  expect complaint("5") == "line 1: 5 needs insert, delete, search or start before it"
+  expect complaint("insert\ndelete 1") == "line 1: insert needs at least one key after it"
+  expect complaint("insert 1 delete") == "line 1: delete needs at least one key after it"
+  expect complaint("insert 1\nstart 2") == "line 2: start has to come before the first operation"
+}
+
+test "no text makes the reader panic" (text: Text) { _ = complaint(text) }
