@@ -1,0 +1,84 @@
+// A B-tree that reports the repairs that it makes. It knows nothing about pictures.
+
+// The most keys that a node may hold. With less than 2, a split would leave an empty node.
+pub type Capacity = Int where it >= 2
+
+// The fewest keys that a node other than the root may hold.
+pub fn min_keys(capacity: Capacity) -> Int { capacity / 2 }
+
+// A leaf has no children, and any other node has one more child than it has keys.
+pub data Node { keys: List<Int> = [], children: List<Node> = [] }
+
+// An operation's first repair is to a leaf, and each later one is to the parent of the one before.
+pub type Repair = split
+
+// Where a search ends: at the key if it's stored, and otherwise in the leaf where it would go.
+pub data Location {
+  route: List<Size>,  // The child to take at each level, from the root down.
+  slot: Size,
+  is_found: Bool,
+}
+
+pub type Tree { pub readonly capacity: Capacity, pub readonly root: Node }
+
+pub fn Tree.new(capacity: Capacity) -> Tree { Tree { capacity, root: Node {} } }
+
+pub fn Tree.locate(self, key: Int) -> Location { @root.locate(key) }
+
+// Does nothing if the key is already stored.
+pub fn Tree.insert(edit self, key: Int) -> List<Repair> {
+  var repairs = @root.insert(key, @capacity)
+  if @root.keys.size > @capacity {
+    @root = Node { children: [replace(edit @root, Node {})] }
+    @root.split_child(0, min_keys(@capacity))
+    repairs.push(:split)
+  }
+
+  repairs
+}
+
+pub fn Node.is_leaf(self) -> Bool { @children.is_empty() }
+
+// The position of the first key that isn't below `key`, which is also the child to look in.
+fn Node.slot_for(self, key: Int) -> Size {
+  @keys.find_where(stored => stored >= key) else @keys.size
+}
+
+fn Node.locate(self, key: Int) -> Location {
+  slot = @slot_for(key)
+  is_found = @keys.get(slot) == key
+  if is_found or @is_leaf() { return Location { route: [], slot, is_found } }
+
+  var location = @children[slot].locate(key)
+  location.route.insert(0, slot)
+  location
+}
+
+// This may leave the node itself overfull, for its parent to repair.
+fn Node.insert(edit self, key: Int, capacity: Capacity) -> List<Repair> {
+  slot = @slot_for(key)
+  if @keys.get(slot) == key { return [] }
+  if @is_leaf() {
+    @keys.insert(slot, key)
+    return []
+  }
+
+  var repairs = @children[slot].insert(key, capacity)
+  if @children[slot].keys.size > capacity {
+    @split_child(slot, min_keys(capacity))
+    repairs.push(:split)
+  }
+
+  repairs
+}
+
+// The child keeps its first `kept` keys. The next moves up here, and the rest go to a new sibling.
+fn Node.split_child(edit self, index: Size, kept: Size) {
+  edit child = @children[index]
+  var sibling = Node { keys: child.keys.split_off(kept + 1) }
+  if not child.is_leaf() { sibling.children = child.children.split_off(kept + 1) }
+  separator = child.keys.remove(kept)
+
+  @keys.insert(index, separator)
+  @children.insert(index + 1, sibling)
+}
