@@ -9,8 +9,10 @@ pub fn min_keys(capacity: Capacity) -> Int { capacity / 2 }
 // A leaf has no children, and any other node has one more child than it has keys.
 pub data Node { keys: List<Int> = [], children: List<Node> = [] }
 
+pub type Side = left | right
+
 // An operation's first repair is to a leaf, and each later one is to the parent of the one before.
-pub type Repair = split
+pub type Repair = split | borrow(from: Side) | merge(into: Side)
 
 // Where a search ends: at the key if it's stored, and otherwise in the leaf where it would go.
 pub data Location {
@@ -34,6 +36,13 @@ pub fn Tree.insert(edit self, key: Int) -> List<Repair> {
     repairs.push(:split)
   }
 
+  repairs
+}
+
+// Does nothing if the key isn't stored. A key above the leaves is replaced by its predecessor.
+pub fn Tree.delete(edit self, key: Int) -> List<Repair> {
+  repairs = @root.delete(key, @capacity)
+  if @root.keys.is_empty() and not @root.is_leaf() { @root = @root.children.remove(0) }
   repairs
 }
 
@@ -70,6 +79,61 @@ fn Node.insert(edit self, key: Int, capacity: Capacity) -> List<Repair> {
   }
 
   repairs
+}
+
+// This may leave the node itself short, for its parent to repair.
+fn Node.delete(edit self, key: Int, capacity: Capacity) -> List<Repair> {
+  slot = @slot_for(key)
+  is_here = @keys.get(slot) == key
+  if @is_leaf() {
+    if is_here { _ = @keys.remove(slot) }
+    return []
+  }
+
+  if is_here { @keys[slot] = @children[slot].largest_key() }
+  var repairs = @children[slot].delete(if is_here { @keys[slot] } else { key }, capacity)
+  if @children[slot].keys.size < min_keys(capacity) { repairs.push(@refill_child(slot, capacity)) }
+  repairs
+}
+
+fn Node.largest_key(self) -> Int {
+  if @is_leaf() { @keys[@keys.size - 1] } else { @children[@keys.size].largest_key() }
+}
+
+fn Node.can_spare(self, capacity: Capacity) -> Bool { @keys.size > min_keys(capacity) }
+
+// Repairs a child that's one key short. Borrowing comes to the same as joining the two nodes and
+// dividing them again one key further along.
+fn Node.refill_child(edit self, index: Size, capacity: Capacity) -> Repair {
+  has_left = index > 0
+  has_right = index < @keys.size
+  if has_left and @children[index - 1].can_spare(capacity) {
+    kept = @children[index - 1].keys.size - 1
+    @join_children(index - 1)
+    @split_child(index - 1, kept)
+    :borrow(:left)
+  } else if has_right and @children[index + 1].can_spare(capacity) {
+    @join_children(index)
+    @split_child(index, min_keys(capacity))
+    :borrow(:right)
+  } else if has_left {
+    @join_children(index - 1)
+    :merge(:left)
+  } else {
+    @join_children(index)
+    :merge(:right)
+  }
+}
+
+// Makes one node of the child at `index`, the key after it, and the next child.
+fn Node.join_children(edit self, index: Size) {
+  separator = @keys.remove(index)
+  sibling = @children.remove(index + 1)
+
+  edit child = @children[index]
+  child.keys.push(separator)
+  child.keys.append(sibling.keys)
+  child.children.append(sibling.children)
 }
 
 // The child keeps its first `kept` keys. The next moves up here, and the rest go to a new sibling.

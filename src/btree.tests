@@ -1,3 +1,5 @@
+import random
+
 // Writes a tree as, for example, "((1) 2 (3 4))".
 fn Node.shown(self) -> Text {
   var parts = List<Text>()
@@ -35,6 +37,38 @@ test "a search gives its route, and where the key is or would go" {
   expect Tree.new(2).locate(1) == Location { route: [], slot: 0, is_found: false }
 }
 
+// Deletes 40 from the middle leaf of ((10) 30 (40) 50 (60)), after inserting `extra`.
+fn delete_between(extra: [Int]) -> (List<Repair>, Text) {
+  var tree = tree_of(2, [10, 30, 40, 50, 60])
+  for key in extra { _ = tree.insert(key) }
+  repairs = tree.delete(40)
+  (repairs, tree.root.shown())
+}
+
+test "a short node borrows from the left, or else from the right, or else merges" {
+  expect delete_between([20, 70]) == ([:borrow(:left)], "((10) 20 (30) 50 (60 70))")
+  expect delete_between([70]) == ([:borrow(:right)], "((10) 30 (50) 60 (70))")
+  expect delete_between([]) == ([:merge(:left)], "((10 30) 50 (60))")
+}
+
+test "merges spread up, and an emptied root is dropped" {
+  var tree = tree_of(2, [1, 2, 3, 4, 5, 6, 7])
+  expect tree.delete(1) == [:merge(:right), :merge(:right)]
+  expect tree.root.shown() == "((2 3) 4 (5) 6 (7))"
+}
+
+test "a node above the leaves borrows a branch along with a key" {
+  var tree = tree_of(2, [1, 2, 3, 4, 5, 6, 7, 8, 9])
+  expect tree.delete(1) == [:merge(:right), :borrow(:right)]
+  expect tree.root.shown() == "(((2 3) 4 (5)) 6 ((7) 8 (9)))"
+}
+
+test "a key above the leaves is replaced by its predecessor" {
+  var tree = tree_of(2, [10, 30, 40, 20])
+  expect tree.delete(30) == []
+  expect tree.root.shown() == "((10) 20 (40))"
+}
+
 // What a walk through a whole tree finds.
 data Survey {
   keys: List<Int> = [],
@@ -66,13 +100,25 @@ type SmallCapacity = Int where 2 <= it <= 7
 
 test "the tree behaves as a set, and is a B-tree after every operation" (
   capacity: SmallCapacity,
-  keys: List<i8>,
+  seed: u64,
 ) {
-  var tree = Tree.new(capacity), stored = Set<Int>()
-  for key in keys {
+  var tree = Tree.new(capacity), stored = Set<Int>(), rng = random.new(seed)
+  for step in 0..300 {
+    key = rng.below(80)
     expect tree.locate(key).is_found == stored.has(key)
-    _ = tree.insert(key)
-    stored.add(key)
+
+    // The tree mostly grows at first, and mostly shrinks later.
+    if rng.below(300) >= step {
+      _ = tree.insert(key)
+      stored.add(key)
+    } else {
+      _ = tree.delete(key)
+      _ = stored.swap_remove(key)
+    }
+
     expect_b_tree(tree, stored)
   }
+
+  for key in stored { _ = tree.delete(key) }
+  expect tree.root == Node {}
 }
