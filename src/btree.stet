@@ -22,6 +22,47 @@ pub data Location {
 }
 
 pub type Tree { pub readonly capacity: Capacity, pub readonly root: Node }
+  // All leaves are at the same depth, and no node is overfull or short.
+  claim is_balanced(@root)
+  claim is_filled_below(@root, @capacity) and @root.keys.size <= @capacity
+  claim @root.is_leaf() or @root.keys.size > 0
+
+spec fn height(node: Node) -> Int {
+  claim result >= 0
+
+  if node.children.size == 0 { 0 } else { 1 + height(node.children[0]) }
+}
+
+spec fn is_balanced(node: Node) -> Bool {
+  (node.children.size == 0 or node.children.size == node.keys.size + 1)
+    and every child in node.children { is_balanced(child) and height(child) == height(node) - 1 }
+}
+
+spec fn is_filled(node: Node, capacity: Int) -> Bool {
+  capacity / 2 <= node.keys.size <= capacity
+    and every child in node.children { is_filled(child, capacity) }
+}
+
+spec fn is_filled_below(node: Node, capacity: Int) -> Bool {
+  every child in node.children { is_filled(child, capacity) }
+}
+
+spec fn has_leaf_at(node: Node, depth: Int) -> Bool {
+  if node.children.size == 0 { return depth == 0 }
+  any child in node.children { has_leaf_at(child, depth - 1) }
+}
+
+pub proof fn leaves_are_level(tree: Tree, one: Int, other: Int) {
+  require has_leaf_at(tree.root, one), has_leaf_at(tree.root, other)
+  claim one == other
+
+  leaf_is_at_height(tree.root, one)
+  leaf_is_at_height(tree.root, other)
+}
+
+proof fn leaf_is_at_height(node: Node, depth: Int) {
+  claim if is_balanced(node) and has_leaf_at(node, depth) { depth == height(node) }
+}
 
 pub fn Tree.new(capacity: Capacity) -> Tree { Tree { capacity, root: Node {} } }
 
@@ -65,6 +106,11 @@ fn Node.locate(self, key: Int) -> Location {
 
 // This may leave the node itself overfull, for its parent to repair.
 fn Node.insert(edit self, key: Int, capacity: Capacity) -> List<Repair> {
+  proved require is_balanced(self), is_filled_below(self, capacity)
+  claim is_balanced(self) and height(self) == height(old self)
+  claim is_filled_below(self, capacity)
+  claim old @keys.size <= @keys.size <= old @keys.size + 1
+
   slot = @slot_for(key)
   if @keys.get(slot) == key { return [] }
   if @is_leaf() {
@@ -83,6 +129,12 @@ fn Node.insert(edit self, key: Int, capacity: Capacity) -> List<Repair> {
 
 // This may leave the node itself short, for its parent to repair.
 fn Node.delete(edit self, key: Int, capacity: Capacity) -> List<Repair> {
+  proved require is_balanced(self), is_filled_below(self, capacity)
+  proved require @is_leaf() or @keys.size > 0
+  claim is_balanced(self) and height(self) == height(old self)
+  claim is_filled_below(self, capacity)
+  claim old @keys.size - 1 <= @keys.size <= old @keys.size
+
   slot = @slot_for(key)
   is_here = @keys.get(slot) == key
   if @is_leaf() {
@@ -102,9 +154,30 @@ fn Node.largest_key(self) -> Int {
 
 fn Node.can_spare(self, capacity: Capacity) -> Bool { @keys.size > min_keys(capacity) }
 
+// Whether a neighbor of this child would still be half full with one key less.
+spec fn has_lender(parent: Node, index: Int, capacity: Int) -> Bool {
+  any other, child in parent.children {
+    (other == index - 1 or other == index + 1) and child.keys.size - 1 >= capacity / 2
+  }
+}
+
 // Repairs a child that's one key short. Borrowing comes to the same as joining the two nodes and
 // dividing them again one key further along.
 fn Node.refill_child(edit self, index: Size, capacity: Capacity) -> Repair {
+  proved require is_balanced(self), @keys.size > 0, index < @children.size
+  proved require @children[index].keys.size == capacity / 2 - 1
+  proved require is_filled_below(@children[index], capacity)
+  proved require every other, child in @children { other == index or is_filled(child, capacity) }
+  claim is_balanced(self) and height(self) == height(old self)
+  claim is_filled_below(self, capacity)
+
+  // It borrows whenever a neighbor can spare a key, and merges only otherwise.
+  claim (result is :borrow(_)) == has_lender(old self, index, capacity)
+  claim (result is :merge(_)) == not has_lender(old self, index, capacity)
+
+  // The parent only loses a key if no neighbor could have helped.
+  claim @keys.size == old @keys.size - if has_lender(old self, index, capacity) { 0 } else { 1 }
+
   has_left = index > 0
   has_right = index < @keys.size
   if has_left and @children[index - 1].can_spare(capacity) {
@@ -127,6 +200,16 @@ fn Node.refill_child(edit self, index: Size, capacity: Capacity) -> Repair {
 
 // Makes one node of the child at `index`, the key after it, and the next child.
 fn Node.join_children(edit self, index: Size) {
+  proved require is_balanced(self), index + 1 < @children.size
+  spec left = (old @children)[index]
+  spec right = (old @children)[index + 1]
+  claim @keys == (old @keys).without(index) and @children.size == old @children.size - 1
+  claim @children[index].keys == left.keys + [old @keys[index]] + right.keys
+  claim @children[index].children == left.children + right.children
+  claim every other in 0..index { @children[other] == old @children[other] }
+  claim every other in index + 1..@children.size { @children[other] == old @children[other + 1] }
+  claim is_balanced(self) and height(self) == height(old self)
+
   separator = @keys.remove(index)
   sibling = @children.remove(index + 1)
 
@@ -138,6 +221,16 @@ fn Node.join_children(edit self, index: Size) {
 
 // The child keeps its first `kept` keys. The next moves up here, and the rest go to a new sibling.
 fn Node.split_child(edit self, index: Size, kept: Size) {
+  proved require is_balanced(self), index < @children.size, kept < @children[index].keys.size
+  spec whole = (old @children)[index]
+  claim @keys.size == old @keys.size + 1 and @children.size == old @children.size + 1
+  claim @children[index].keys + [@keys[index]] + @children[index + 1].keys == whole.keys
+  claim @children[index].keys.size == kept
+  claim @children[index].children + @children[index + 1].children == whole.children
+  claim every other in 0..index { @children[other] == old @children[other] }
+  claim every other in index + 2..@children.size { @children[other] == old @children[other - 1] }
+  claim is_balanced(self) and height(self) == height(old self)
+
   edit child = @children[index]
   var sibling = Node { keys: child.keys.split_off(kept + 1) }
   if not child.is_leaf() { sibling.children = child.children.split_off(kept + 1) }
