@@ -1,4 +1,5 @@
 // A B-tree that reports the repairs that it makes. It knows nothing about pictures.
+part proofs/btree
 
 // The most keys that a node may hold. With less than 2, a split would leave an empty node.
 pub type Capacity = Int where it >= 2
@@ -22,10 +23,34 @@ pub data Location {
 }
 
 pub type Tree { pub readonly capacity: Capacity, pub readonly root: Node }
+  // The keys are in order.
+  claim is_ascending(in_order(@root))
+
   // All leaves are at the same depth, and no node is overfull or short.
   claim is_balanced(@root)
   claim is_filled_below(@root, @capacity) and @root.keys.size <= @capacity
   claim @root.is_leaf() or @root.keys.size > 0
+
+// Every key in a subtree, as they're read from left to right.
+spec fn in_order(node: Node) -> [Int] { interleaved(node.children, node.keys) }
+
+spec fn interleaved(children: [Node], keys: [Int]) -> [Int] {
+  if children.size == 0 { return keys }
+  if keys.size == 0 { return in_order(children[0]) }
+  in_order(children[0]) + [keys[0]] + interleaved(children[1..], keys[1..])
+}
+
+spec fn is_ascending(keys: [Int]) -> Bool {
+  every later in 0..keys.size {
+    every earlier in 0..later { keys[earlier] < keys[later] }
+  }
+}
+
+spec fn with_key(keys: [Int], key: Int) -> [Int] {
+  keys.filter(other => other < key) + [key] + keys.filter(other => other > key)
+}
+
+spec fn without_key(keys: [Int], key: Int) -> [Int] { keys.filter(other => other != key) }
 
 spec fn height(node: Node) -> Int {
   claim result >= 0
@@ -60,16 +85,23 @@ pub proof fn leaves_are_level(tree: Tree, one: Int, other: Int) {
   leaf_is_at_height(tree.root, other)
 }
 
-proof fn leaf_is_at_height(node: Node, depth: Int) {
-  claim if is_balanced(node) and has_leaf_at(node, depth) { depth == height(node) }
+pub fn Tree.new(capacity: Capacity) -> Tree {
+  claim result.capacity == capacity and in_order(result.root) == []
+
+  Tree { capacity, root: Node {} }
 }
 
-pub fn Tree.new(capacity: Capacity) -> Tree { Tree { capacity, root: Node {} } }
+pub fn Tree.locate(self, key: Int) -> Location {
+  claim result.is_found == in_order(@root).has(key)
 
-pub fn Tree.locate(self, key: Int) -> Location { @root.locate(key) }
+  @root.locate(key)
+}
 
 // Does nothing if the key is already stored.
 pub fn Tree.insert(edit self, key: Int) -> List<Repair> {
+  claim in_order(@root) == with_key(in_order(old @root), key) and @capacity == old @capacity
+
+  proof with_key_ascends(in_order(@root), key)
   var repairs = @root.insert(key, @capacity)
   if @root.keys.size > @capacity {
     @root = Node { children: [replace(edit @root, Node {})] }
@@ -82,6 +114,9 @@ pub fn Tree.insert(edit self, key: Int) -> List<Repair> {
 
 // Does nothing if the key isn't stored. A key above the leaves is replaced by its predecessor.
 pub fn Tree.delete(edit self, key: Int) -> List<Repair> {
+  claim in_order(@root) == without_key(in_order(old @root), key) and @capacity == old @capacity
+
+  proof without_key_ascends(in_order(@root), key)
   repairs = @root.delete(key, @capacity)
   if @root.keys.is_empty() and not @root.is_leaf() { @root = @root.children.remove(0) }
   repairs
@@ -95,7 +130,11 @@ fn Node.slot_for(self, key: Int) -> Size {
 }
 
 fn Node.locate(self, key: Int) -> Location {
+  proved require is_balanced(self), is_ascending(in_order(self))
+  claim result.is_found == in_order(self).has(key)
+
   slot = @slot_for(key)
+  proof if not @is_leaf() { narrows_to_slot(self, key, slot) }
   is_found = @keys.get(slot) == key
   if is_found or @is_leaf() { return Location { route: [], slot, is_found } }
 
@@ -106,12 +145,16 @@ fn Node.locate(self, key: Int) -> Location {
 
 // This may leave the node itself overfull, for its parent to repair.
 fn Node.insert(edit self, key: Int, capacity: Capacity) -> List<Repair> {
+  proved require is_ascending(in_order(self))
   proved require is_balanced(self), is_filled_below(self, capacity)
   claim is_balanced(self) and height(self) == height(old self)
   claim is_filled_below(self, capacity)
   claim old @keys.size <= @keys.size <= old @keys.size + 1
+  claim in_order(self) == with_key(in_order(old self), key)
 
   slot = @slot_for(key)
+  proof if not @is_leaf() { narrows_to_slot(self, key, slot) }
+  proof inserts_at_slot(self, key, slot)
   if @keys.get(slot) == key { return [] }
   if @is_leaf() {
     @keys.insert(slot, key)
@@ -119,6 +162,8 @@ fn Node.insert(edit self, key: Int, capacity: Capacity) -> List<Repair> {
   }
 
   var repairs = @children[slot].insert(key, capacity)
+  proof around_child(self, slot)
+  prove in_order(self) == with_key(in_order(old self), key)
   if @children[slot].keys.size > capacity {
     @split_child(slot, min_keys(capacity))
     repairs.push(:split)
@@ -129,26 +174,40 @@ fn Node.insert(edit self, key: Int, capacity: Capacity) -> List<Repair> {
 
 // This may leave the node itself short, for its parent to repair.
 fn Node.delete(edit self, key: Int, capacity: Capacity) -> List<Repair> {
+  proved require is_ascending(in_order(self))
   proved require is_balanced(self), is_filled_below(self, capacity)
   proved require @is_leaf() or @keys.size > 0
   claim is_balanced(self) and height(self) == height(old self)
   claim is_filled_below(self, capacity)
   claim old @keys.size - 1 <= @keys.size <= old @keys.size
+  claim in_order(self) == without_key(in_order(old self), key)
 
   slot = @slot_for(key)
+  proof if not @is_leaf() { narrows_to_slot(self, key, slot) }
+  proof deletes_at_slot(self, key, slot)
   is_here = @keys.get(slot) == key
   if @is_leaf() {
     if is_here { _ = @keys.remove(slot) }
     return []
   }
 
+  proof if is_here and in_order(@children[slot]).size > 0 {
+    without_last(in_order(@children[slot]))
+  }
+
   if is_here { @keys[slot] = @children[slot].largest_key() }
   var repairs = @children[slot].delete(if is_here { @keys[slot] } else { key }, capacity)
+  proof around_child(self, slot)
+  prove in_order(self) == without_key(in_order(old self), key)
   if @children[slot].keys.size < min_keys(capacity) { repairs.push(@refill_child(slot, capacity)) }
   repairs
 }
 
 fn Node.largest_key(self) -> Int {
+  proved require is_balanced(self)
+  claim in_order(self).size > 0 and result == in_order(self)[in_order(self).size - 1]
+
+  proof if not @is_leaf() { around_child(self, @keys.size) }
   if @is_leaf() { @keys[@keys.size - 1] } else { @children[@keys.size].largest_key() }
 }
 
@@ -170,6 +229,7 @@ fn Node.refill_child(edit self, index: Size, capacity: Capacity) -> Repair {
   proved require every other, child in @children { other == index or is_filled(child, capacity) }
   claim is_balanced(self) and height(self) == height(old self)
   claim is_filled_below(self, capacity)
+  claim in_order(self) == in_order(old self)
 
   // It borrows whenever a neighbor can spare a key, and merges only otherwise.
   claim (result is :borrow(_)) == has_lender(old self, index, capacity)
@@ -208,6 +268,7 @@ fn Node.join_children(edit self, index: Size) {
   claim @children[index].children == left.children + right.children
   claim every other in 0..index { @children[other] == old @children[other] }
   claim every other in index + 1..@children.size { @children[other] == old @children[other + 1] }
+  claim in_order(self) == in_order(old self)
   claim is_balanced(self) and height(self) == height(old self)
 
   separator = @keys.remove(index)
@@ -217,6 +278,7 @@ fn Node.join_children(edit self, index: Size) {
   child.keys.push(separator)
   child.keys.append(sibling.keys)
   child.children.append(sibling.children)
+  proof joining_keeps_order(old self, self, index)
 }
 
 // The child keeps its first `kept` keys. The next moves up here, and the rest go to a new sibling.
@@ -229,6 +291,7 @@ fn Node.split_child(edit self, index: Size, kept: Size) {
   claim @children[index].children + @children[index + 1].children == whole.children
   claim every other in 0..index { @children[other] == old @children[other] }
   claim every other in index + 2..@children.size { @children[other] == old @children[other - 1] }
+  claim in_order(self) == in_order(old self)
   claim is_balanced(self) and height(self) == height(old self)
 
   edit child = @children[index]
@@ -238,4 +301,5 @@ fn Node.split_child(edit self, index: Size, kept: Size) {
 
   @keys.insert(index, separator)
   @children.insert(index + 1, sibling)
+  proof joining_keeps_order(self, old self, index)
 }
