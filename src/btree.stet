@@ -101,7 +101,6 @@ pub fn Tree.locate(self, key: Int) -> Location {
 pub fn Tree.insert(edit self, key: Int) -> List<Repair> {
   claim in_order(@root) == with_key(in_order(old @root), key) and @capacity == old @capacity
 
-  proof with_key_ascends(in_order(@root), key)
   var repairs = @root.insert(key, @capacity)
   if @root.keys.size > @capacity {
     @root = Node { children: [replace(edit @root, Node {})] }
@@ -116,7 +115,6 @@ pub fn Tree.insert(edit self, key: Int) -> List<Repair> {
 pub fn Tree.delete(edit self, key: Int) -> List<Repair> {
   claim in_order(@root) == without_key(in_order(old @root), key) and @capacity == old @capacity
 
-  proof without_key_ascends(in_order(@root), key)
   repairs = @root.delete(key, @capacity)
   if @root.keys.is_empty() and not @root.is_leaf() { @root = @root.children.remove(0) }
   repairs
@@ -153,7 +151,6 @@ fn Node.insert(edit self, key: Int, capacity: Capacity) -> List<Repair> {
   claim in_order(self) == with_key(in_order(old self), key)
 
   slot = @slot_for(key)
-  proof if not @is_leaf() { narrows_to_slot(self, key, slot) }
   proof inserts_at_slot(self, key, slot)
   if @keys.get(slot) == key { return [] }
   if @is_leaf() {
@@ -163,7 +160,6 @@ fn Node.insert(edit self, key: Int, capacity: Capacity) -> List<Repair> {
 
   var repairs = @children[slot].insert(key, capacity)
   proof around_child(self, slot)
-  prove in_order(self) == with_key(in_order(old self), key)
   if @children[slot].keys.size > capacity {
     @split_child(slot, min_keys(capacity))
     repairs.push(:split)
@@ -183,7 +179,6 @@ fn Node.delete(edit self, key: Int, capacity: Capacity) -> List<Repair> {
   claim in_order(self) == without_key(in_order(old self), key)
 
   slot = @slot_for(key)
-  proof if not @is_leaf() { narrows_to_slot(self, key, slot) }
   proof deletes_at_slot(self, key, slot)
   is_here = @keys.get(slot) == key
   if @is_leaf() {
@@ -198,7 +193,6 @@ fn Node.delete(edit self, key: Int, capacity: Capacity) -> List<Repair> {
   if is_here { @keys[slot] = @children[slot].largest_key() }
   var repairs = @children[slot].delete(if is_here { @keys[slot] } else { key }, capacity)
   proof around_child(self, slot)
-  prove in_order(self) == without_key(in_order(old self), key)
   if @children[slot].keys.size < min_keys(capacity) { repairs.push(@refill_child(slot, capacity)) }
   repairs
 }

@@ -63,8 +63,6 @@ proof fn joining_keeps_order(apart: Node, joined: Node, index: Int) {
   interleaved_joins(left.children, left.keys, apart.keys[index], right.children, right.keys)
   around_child(apart, index)
   around_child(joined, index)
-  prove before_child(joined, index) == before_child(apart, index)
-  prove after_child(joined, index) == after_child(apart, index + 1)
   prove after_child(apart, index)
     == [apart.keys[index]] + in_order(right) + after_child(apart, index + 1)
 }
@@ -74,16 +72,6 @@ proof fn parts_ascend(low: [Int], high: [Int]) {
     == (is_ascending(low) and is_ascending(high) and every a in low {
       every b in high { a < b }
     })
-}
-
-proof fn with_key_ascends(keys: [Int], key: Int) {
-  require is_ascending(keys)
-  claim is_ascending(with_key(keys, key))
-}
-
-proof fn without_key_ascends(keys: [Int], key: Int) {
-  require is_ascending(keys)
-  claim is_ascending(without_key(keys, key))
 }
 
 spec fn is_slot_for(node: Node, key: Int, slot: Int) -> Bool {
@@ -114,8 +102,6 @@ proof fn narrows_to_slot(node: Node, key: Int, slot: Int) {
 proof fn ends_with_key(children: [Node], keys: [Int]) {
   require children.size == keys.size, keys.size > 0
   claim interleaved(children, keys).last() == keys.last()
-
-  interleaved_divides(children, keys, keys.size - 1)
 }
 
 proof fn with_key_between(low: [Int], middle: [Int], high: [Int], key: Int) {
@@ -123,9 +109,7 @@ proof fn with_key_between(low: [Int], middle: [Int], high: [Int], key: Int) {
   require every other in high { other > key }
   claim with_key(low + middle + high, key) == low + with_key(middle, key) + high
 
-  // These steps save the prover a long search.
   prove low.filter(other => other < key) == low and low.filter(other => other > key) == []
-  prove high.filter(other => other > key) == high and high.filter(other => other < key) == []
 }
 
 proof fn without_key_between(low: [Int], middle: [Int], high: [Int], key: Int) {
@@ -176,11 +160,7 @@ proof fn deletes_at_slot(node: Node, key: Int, slot: Int) {
         + after_child(node, slot)
     }
 
-  if node.children.size == 0 {
-    if node.keys.get(slot) == key {
-      without_key_between(node.keys[..slot], [key], node.keys[slot + 1..], key)
-    }
-  } else {
+  if node.children.size > 0 {
     narrows_to_slot(node, key, slot)
     inside = in_order(node.children[slot])
     if node.keys.get(slot) == key {
