@@ -36,6 +36,8 @@ pub fn Figure.height(self) -> Int {
 
 pub fn Figure.key(self, slot: Int) -> Int { @cells[slot] else panic("the cell is a gap") }
 
+pub fn Figure.own_keys(self) -> List<Int> { @cells.filter_map(cell => cell) }
+
 pub fn Figure.child(self, index: Int) -> Frozen<Figure> {
   @branches[index] else panic("the branch is missing")
 }

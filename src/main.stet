@@ -1,12 +1,17 @@
 import cli
 import io
 import system
+import ./btree
 import ./script
+import ./storyboard
 
-// Lists the operations in FILE, or on standard input.
-data Options { file: cli.File? }
+// Narrates the B-tree operations that are listed in FILE, or on standard input.
+data Options {
+  file: cli.File?,
+  capacity: btree.Capacity,  // the most keys that a node may hold, 2 or more
+}
 
-Options is cli.Cli { file as "FILE" }
+Options is cli.Cli { file as "FILE", capacity as "-c --capacity" }
 
 type Failure = bad_script(Text) | read_failed(Text) | write_failed(Text)
 
@@ -17,7 +22,8 @@ fn read_script(file: cli.File?) -> script.Script {
 }
 
 fn run(options: Options) {
-  for operation in read_script(options.file).operations { Console.print(operation.title()) }
+  board = storyboard.stage(read_script(options.file), options.capacity)
+  for scene in board.scenes() { Console.print(scene.caption) }
 }
 
 fn report(exit_code: u8, message: Str) -> u8 {

@@ -1,0 +1,71 @@
+// The wording of the captions.
+import ./btree { Capacity, Side }
+
+pub fn rules(capacity: Capacity) -> Text {
+  "A node holds {btree.min_keys(capacity)} to {capacity} keys"
+}
+
+pub fn opening(key_count: Size) -> Text {
+  if key_count == 0 { return "The tree starts empty." }
+  "The tree starts with {key_count.with_noun("key", "keys")}."
+}
+
+// `slot` is how many of the node's keys are below `key`.
+fn comparison(key: Int, keys: [Int], slot: Size) -> Text {
+  if slot == 0 { return "{key} is less than {keys[0]}" }
+  if slot == keys.size { return "{key} is greater than {keys[slot - 1]}" }
+  "{key} is between {keys[slot - 1]} and {keys[slot]}"
+}
+
+pub fn descend(key: Int, keys: [Int], slot: Size) -> Text {
+  branch = if slot == 0 {
+    "to its left"
+  } else if slot == keys.size {
+    "to its right"
+  } else {
+    "between them"
+  }
+
+  "{comparison(key, keys, slot)}, so follow the branch {branch}."
+}
+
+pub fn belongs(key: Int, keys: [Int], slot: Size) -> Text {
+  if keys.is_empty() { return "The tree is empty, so {key} goes in the root." }
+  "{comparison(key, keys, slot)}, so it belongs here in this leaf."
+}
+
+pub fn absent(key: Int, keys: [Int], slot: Size) -> Text {
+  if keys.is_empty() { return "The tree is empty, so {key} isn't in it." }
+  "{comparison(key, keys, slot)}, but this is a leaf. So {key} isn't in the tree."
+}
+
+pub fn found(key: Int, visited: Size) -> Text {
+  "Found {key}, after looking in {visited.with_noun("node", "nodes")}."
+}
+
+pub fn duplicate(key: Int) -> Text { "{key} is already in the tree, so nothing changes." }
+
+pub fn placed(key: Int, is_overfull: Bool) -> Text {
+  if is_overfull { return "{key} drops in. Now the leaf has one key too many." }
+  "{key} drops in. The leaf has room, so there's nothing to repair."
+}
+
+pub fn lifted(key: Int, is_root: Bool) -> Text {
+  if is_root {
+    return "The root splits. Its middle key, {key}, moves up into a new root."
+  }
+
+  "The node splits. Its middle key, {key}, moves up into the parent."
+}
+
+pub fn divided(key: Int, was_root: Bool, is_parent_overfull: Bool) -> Text {
+  outcome = if was_root {
+    "The tree is one level taller."
+  } else if is_parent_overfull {
+    "Now the parent has one key too many."
+  } else {
+    "The parent has room, so the repair is done."
+  }
+
+  "The rest become two nodes, one on each side of {key}. {outcome}"
+}
