@@ -69,3 +69,63 @@ pub fn divided(key: Int, was_root: Bool, is_parent_overfull: Bool) -> Text {
 
   "The rest become two nodes, one on each side of {key}. {outcome}"
 }
+
+pub fn needs_replacement(key: Int) -> Text {
+  "Found {key}. It separates two branches, so another key has to take its place."
+}
+
+pub fn predecessor(key: Int) -> Text {
+  "That's its predecessor, {key}: the largest key in the branch to its left."
+}
+
+pub fn left_gap(key: Int) -> Text { "{key} is removed, which leaves a gap." }
+
+fn leaf_outcome(is_short: Bool) -> Str {
+  if is_short { "Now the leaf is one key short." } else { "The leaf needs no repair." }
+}
+
+pub fn removed(key: Int, is_short: Bool, is_tree_empty: Bool) -> Text {
+  "{key} is removed. {if is_tree_empty { "The tree is empty." } else { leaf_outcome(is_short) }}"
+}
+
+pub fn replaced(key: Int, is_short: Bool) -> Text {
+  "{key} moves up to fill the gap. {leaf_outcome(is_short)}"
+}
+
+pub fn will_borrow(side: Side, key_count: Size) -> Text {
+  "Its {side.name} neighbor has {key_count} keys and can spare one, so it borrows."
+}
+
+pub fn will_merge(side: Side, has_two_neighbors: Bool) -> Text {
+  if has_two_neighbors {
+    return "Neither neighbor can spare a key, so it merges with the {side.name} one."
+  }
+
+  "Its only neighbor can't spare a key, so the two merge."
+}
+
+pub fn lowered(key: Int) -> Text { "The key between them, {key}, comes down from the parent." }
+
+pub fn raised(key: Int, is_leaf: Bool) -> Text {
+  outcome = if is_leaf { " The repair is done." } else { "" }
+  "The neighbor's nearest key, {key}, goes up to fill the gap.{outcome}"
+}
+
+pub fn handed_over(key: Int, side: Side) -> Text {
+  order = if side == :left { "greater" } else { "less" }
+  "One branch has keys {order} than {key}, so it changes parents. The repair is done."
+}
+
+pub type ParentState = sound | short | empty_root
+
+pub fn joined(parent: ParentState) -> Text {
+  outcome = match parent {
+    :sound => "The parent has enough keys left, so the repair is done."
+    :short => "Now the parent is one key short."
+    :empty_root => "The root has no keys left."
+  }
+
+  "The two nodes become one. {outcome}"
+}
+
+pub const shrunk = "The empty root is dropped, and the tree is one level shorter."

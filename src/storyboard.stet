@@ -75,14 +75,27 @@ fn Director.perform(edit self, operation: Operation) -> Act {
   if operation.verb == :insert and not location.is_found {
     repairs = @tree.insert(key)
     @show_arrival(key, location)
+  } else if operation.verb == :delete and location.is_found {
+    repairs = @tree.delete(key)
+    route = @show_removal(key, location)
   }
 
   var act = Act { operation, lead_up: replace(edit @scenes, []) }
   for repair in repairs {
     node_keys = @root.descendant(route).own_keys()
     index = route.pop()
-    moved_key = @show_split(route, index)
+    moved_key = match repair {
+      :split => @show_split(route, index)
+      :borrow(side) => @show_borrow(route, index else panic("the root is never short"), side)
+      :merge(side) => @show_merge(route, index else panic("the root is never short"), side)
+    }
+
     act.events.push(Event { repair, node_keys, moved_key })
+  }
+
+  if @root.cells.is_empty() and not @root.is_leaf() {
+    @root = @root.child(0).into_owned()
+    @shoot(captions.shrunk, spotlight(@root.id, false, none))
   }
 
   if not @root.shows(@tree.root) { panic("the scenes don't end with the real tree") }
@@ -110,6 +123,7 @@ fn Director.show_search(edit self, operation: Operation, location: Location) {
       _ if not is_last => captions.descend(key, node.own_keys(), slot)
       :insert if is_on_key => captions.duplicate(key)
       :insert => captions.belongs(key, node.own_keys(), slot)
+      :delete if is_on_key and not node.is_leaf() => captions.needs_replacement(key)
       :delete | :search if is_on_key => captions.found(key, depth + 1)
       :delete | :search => captions.absent(key, node.own_keys(), slot)
     }
@@ -133,6 +147,10 @@ fn spotlight(node: NodeId, is_troubled: Bool, key: Int?) -> Focus {
 
 fn Director.is_overfull(self, node: Figure) -> Bool { node.cells.size > @tree.capacity }
 
+fn Director.is_short(self, route: [Size]) -> Bool {
+  not route.is_empty() and @root.descendant(route).cells.size < btree.min_keys(@tree.capacity)
+}
+
 fn Director.show_arrival(edit self, key: Int, location: Location) {
   @root.edit_at(location.route, leaf => leaf.cells.insert(location.slot, key))
   @stored.insert(@stored.partition_point(other => other < key), key)
@@ -140,6 +158,39 @@ fn Director.show_arrival(edit self, key: Int, location: Location) {
   leaf = @root.descendant(location.route)
   is_overfull = @is_overfull(leaf)
   @shoot(captions.placed(key, is_overfull), spotlight(leaf.id, is_overfull, key))
+}
+
+// Returns the route to the leaf that has lost a key.
+fn Director.show_removal(edit self, key: Int, location: Location) -> List<Size> {
+  node = @root.descendant(location.route)
+  if not node.is_leaf() { return @show_replacement(key, location) }
+
+  @root.edit_at(location.route, leaf => { _ = leaf.cells.remove(location.slot) })
+  @stored.retain(other => other != key)
+  is_short = @is_short(location.route)
+  @shoot(captions.removed(key, is_short, @stored.is_empty()), spotlight(node.id, is_short, none))
+  location.route
+}
+
+// Replaces a key above the leaves with its predecessor, and returns the route to that key's leaf.
+fn Director.show_replacement(edit self, key: Int, location: Location) -> List<Size> {
+  var route = location.route + [location.slot]
+  while not @root.descendant(route).is_leaf() { route.push(@root.descendant(route).cells.size) }
+  leaf = @root.descendant(route)
+  slot = leaf.cells.size - 1
+  heir = leaf.key(slot)
+  pointer = Pointer { node: leaf.id, slot, is_on_key: true }
+  @shoot(captions.predecessor(heir), Focus { tones: @trail(route), key, pointer })
+
+  @root.edit_at(location.route, node => node.cells[location.slot] = none)
+  @stored.retain(other => other != key)
+  @shoot(captions.left_gap(key), Focus { tones: @trail(route), key: heir })
+
+  @root.edit_at(route, node => node.cells.truncate(slot))
+  @root.edit_at(location.route, node => node.cells[location.slot] = heir)
+  is_short = @is_short(route)
+  @shoot(captions.replaced(heir, is_short), spotlight(leaf.id, is_short, heir))
+  route
 }
 
 // Splits a child of the node at `route`, or the root if `child` is none. Returns the lifted key.
@@ -165,4 +216,70 @@ fn Director.show_split(edit self, route: [Size], child: Size?) -> Int {
   for id in [node.id, sibling_id] { focus.tones[id] = :helping }
   @shoot(captions.divided(key, is_root, is_overfull), focus)
   key
+}
+
+// Marks a short node and the neighbor that helps it.
+fn pair(parent: Figure, index: Size, side: Side, key: Int?) -> Focus {
+  var focus = spotlight(parent.child(index).id, true, key)
+  focus.tones[parent.child(figure.neighbor_index(index, side)).id] = :helping
+  focus
+}
+
+// Shows which neighbor will help and why, and brings down the key between the two. Returns that
+// key.
+fn Director.show_lowering(
+  edit self,
+  route: [Size],
+  index: Size,
+  side: Side,
+  take why: Text,
+) -> Int {
+  before = @root.descendant(route)
+  separator = before.key(figure.separator_slot(index, side))
+  @shoot(why, pair(before, index, side, none))
+
+  @root.edit_at(route, parent => parent.lower_separator(index, side))
+  @shoot(captions.lowered(separator), pair(before, index, side, separator))
+  separator
+}
+
+fn Director.show_borrow(edit self, route: [Size], index: Size, side: Side) -> Int {
+  before = @root.descendant(route)
+  lender = before.child(figure.neighbor_index(index, side))
+  separator = @show_lowering(route, index, side, captions.will_borrow(side, lender.cells.size))
+
+  spare = lender.key(figure.end_slot(lender.cells.size, figure.opposite(side)))
+  var focus = pair(before, index, side, spare)
+  focus.tones[before.child(index).id] = :helping
+  @root.edit_at(route, parent => parent.raise_spare_key(index, side))
+  @shoot(captions.raised(spare, lender.is_leaf()), focus)
+
+  if not lender.is_leaf() {
+    branch = lender.child(figure.end_slot(lender.branches.size, figure.opposite(side)))
+    focus.tones[branch.id] = :visited
+    @root.edit_at(route, parent => parent.hand_over_branch(index, side))
+    @shoot(captions.handed_over(spare, side), focus)
+  }
+
+  separator
+}
+
+fn Director.show_merge(edit self, route: [Size], index: Size, side: Side) -> Int {
+  before = @root.descendant(route)
+  has_two_neighbors = 0 < index < before.cells.size
+  separator = @show_lowering(route, index, side, captions.will_merge(side, has_two_neighbors))
+
+  @root.edit_at(route, parent => parent.join(index, side))
+  state: captions.ParentState = if @is_short(route) {
+    :short
+  } else if @root.cells.is_empty() {
+    :empty_root
+  } else {
+    :sound
+  }
+
+  var focus = spotlight(before.id, state != :sound, separator)
+  focus.tones[@root.descendant(route).child(figure.separator_slot(index, side)).id] = :helping
+  @shoot(captions.joined(state), focus)
+  separator
 }

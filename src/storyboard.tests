@@ -1,3 +1,5 @@
+import ./samples { Sample }
+
 fn last_act(capacity: Capacity, text: Str) -> Act {
   stage(script.parse(text), capacity).acts.last() else panic("there's no operation")
 }
@@ -42,4 +44,63 @@ test "each split takes two scenes" {
     Event { repair: :split, node_keys: [5, 6, 7], moved_key: 6 },
     Event { repair: :split, node_keys: [2, 4, 6], moved_key: 4 },
   ]
+}
+
+test "a borrow passes one key down and another up" {
+  expect captions_of(2, "start 10 20 30 40 delete 10")[2..] == [
+    "10 is removed. Now the leaf is one key short.",
+    "Its right neighbor has 2 keys and can spare one, so it borrows.",
+    "The key between them, 20, comes down from the parent.",
+    "The neighbor's nearest key, 30, goes up to fill the gap. The repair is done.",
+  ]
+}
+
+test "a merge can leave the parent to borrow a branch" {
+  expect captions_of(2, "start 1 2 3 4 5 6 7 8 9 delete 1")[4..] == [
+    "Its only neighbor can't spare a key, so the two merge.",
+    "The key between them, 2, comes down from the parent.",
+    "The two nodes become one. Now the parent is one key short.",
+    "Its right neighbor has 2 keys and can spare one, so it borrows.",
+    "The key between them, 4, comes down from the parent.",
+    "The neighbor's nearest key, 6, goes up to fill the gap.",
+    "One branch has keys less than 6, so it changes parents. The repair is done.",
+  ]
+}
+
+test "deleting the root's key brings up its predecessor, and can shrink the tree" {
+  expect captions_of(2, "start 1 2 3 delete 2") == [
+    "Found 2. It separates two branches, so another key has to take its place.",
+    "That's its predecessor, 1: the largest key in the branch to its left.",
+    "2 is removed, which leaves a gap.",
+    "1 moves up to fill the gap. Now the leaf is one key short.",
+    "Its only neighbor can't spare a key, so the two merge.",
+    "The key between them, 1, comes down from the parent.",
+    "The two nodes become one. The root has no keys left.",
+    "The empty root is dropped, and the tree is one level shorter.",
+  ]
+  expect last_act(2, "start 1 2 3 delete 2").levels_gained == -1
+}
+
+expect captions_of(4, "start 1 delete 1").last() == "1 is removed. The tree is empty."
+
+// Each key's height above the leaves.
+fn levels_of(node: Figure) -> List<(Int, Int)> {
+  below = node.branches.flat_map(branch => branch.map(child => levels_of(child)) else [])
+  below + node.own_keys().map(key => (key, node.height()))
+}
+
+test "a scene adds, removes or carries at most one key, and highlights one that it carries" (
+  sample: Sample,
+) {
+  var earlier: Map<Int, Int>? = none
+  for scene in stage(sample.script(40), sample.capacity).scenes() {
+    levels = Map.of_pairs(levels_of(scene.figure))
+    if earlier is some(before) {
+      arrivals = levels.keys().filter(key => before.get(key) != levels.get(key))
+      expect arrivals.size + before.count((key, _) => not levels.has(key)) <= 1
+      expect arrivals.all(key => scene.focus.key == key)
+    }
+
+    earlier = levels
+  }
 }
