@@ -61,6 +61,13 @@ fn Figure.add_keys(self, edit keys: List<Int>) {
   }
 }
 
+pub fn Figure.each_leaf(self, visit: fn(Figure)) {
+  if @is_leaf() { visit(self) }
+  for branch in @branches {
+    if branch is some(child) { child.each_leaf(visit) }
+  }
+}
+
 pub fn Figure.shows(self, node: btree.Node) -> Bool {
   @cells.size == node.keys.size
     and @branches.size == node.children.size
