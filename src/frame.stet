@@ -19,14 +19,14 @@ const footroom = node_height / 2 + 8
 // has one pose for each sprite, so no key can be drawn twice.
 pub type Sprite = edge(NodeId) | node(NodeId) | key(Int) | pointer
 
-pub table Paint | fill: Literal | stroke: Literal {
-  plain         | "#e4e9f0"     | "#94a0b2"
-  visited       | "#cfe2ff"     | "#2563eb"
-  troubled      | "#ffc9c4"     | "#d92d20"
-  helping       | "#c4f0d4"     | "#12874a"
-  tile          | "#ffffff"     | "#b6bfcc"
-  starred       | "#ffd54a"     | "#9a6b00"
-  ink           | "#2563eb"     | "#2563eb"
+pub table Paint | fill: Str | stroke: Str {
+  plain         | "#e4e9f0" | "#94a0b2"
+  visited       | "#cfe2ff" | "#2563eb"
+  troubled      | "#ffc9c4" | "#d92d20"
+  helping       | "#c4f0d4" | "#12874a"
+  tile          | "#ffffff" | "#b6bfcc"
+  starred       | "#ffd54a" | "#9a6b00"
+  ink           | "#2563eb" | "#2563eb"
 }
 
 table paint_of(tone: Tone) -> Paint {

@@ -1,0 +1,169 @@
+// Writes a run of frames as SVG. Each sprite is one element for the whole lesson, with a SMIL
+// animation for each change to its pose, so whatever stays still costs nothing.
+//
+// This builds plain text because Html takes no values in SMIL's attributes. Only numbers and fixed
+// names go into it.
+import ./frame { Frame, Point, Pose, Sprite, View, clearance, node_height, tile_height }
+
+// A stretch of time, in milliseconds from the start of the lesson.
+pub data Span { begin: Int, length: Int }
+
+pub fn Span.end(self) -> Int { @begin + @length }
+
+fn Span.part(self, from_percent: Int, to_percent: Int) -> Span {
+  Span {
+    begin: @begin + @length * from_percent / 100,
+    length: @length * (to_percent - from_percent) / 100,
+  }
+}
+
+type Track {
+  first: Pose,
+  last: Pose,  // This is kept while the sprite is hidden.
+  is_shown_at_first: Bool,
+  changes: Text = "",    // These animate the sprite's group.
+  stretches: Text = "",  // These animate the shape inside it.
+}
+
+pub type Animation { tracks: Map<Sprite, Track>, current: Frame }
+
+pub fn Animation.new(take opening: Frame) -> Animation {
+  var tracks = Map<Sprite, Track>()
+  for sprite, pose in opening {
+    tracks[sprite] = Track { first: pose, last: pose, is_shown_at_first: true }
+  }
+
+  Animation { tracks, current: opening }
+}
+
+fn changes_rows(from: Pose, to: Pose) -> Bool { to.is_in_node and from.at.y != to.at.y }
+
+// Moves everything to its pose in the next frame, within `span`.
+pub fn Animation.advance(edit self, take next: Frame, span: Span) {
+  // If a key changes rows, the rest wait until it's out of their way, and stop before it lands.
+  has_traveler =
+    next.any((sprite, to) => @current.get(sprite) is some(from) and changes_rows(from, to))
+  shift = if has_traveler { span.part(25, 70) } else { span.part(0, 50) }
+
+  for sprite, _ in @current {
+    if not next.has(sprite) { @tracks[sprite].leave(sprite, shift) }
+  }
+
+  for sprite, to in next {
+    from = @current.get(sprite)
+    if from == to { continue }
+
+    edit track =
+      @tracks.get_or_insert(sprite, Track { first: to, last: to, is_shown_at_first: false })
+    if from is none {
+      // One that's been shown before gets to its new place while it can't be seen.
+      track.change(sprite, to, Span { begin: span.begin - 1, length: 1 })
+      track.changes.add(fade(0, 1, shift))
+    } else {
+      track.change(sprite, to, if changes_rows(track.last, to) { span } else { shift })
+    }
+  }
+
+  @current = next
+}
+
+// A deleted key sinks as it fades, so that it can't be mistaken for one that's being covered.
+fn Track.leave(edit self, sprite: Sprite, span: Span) {
+  @changes.add(fade(1, 0, span))
+  if sprite is :key(_) {
+    sunk = Point { ..@last.at, y: @last.at.y + clearance }
+    @changes.add(slide(@last.at, sunk, span))
+    @last.at = sunk
+  }
+}
+
+fn Track.change(edit self, sprite: Sprite, to: Pose, span: Span) {
+  from = replace(edit @last, to)
+  if changes_rows(from, to) {
+    @changes.add(travel(from.at, to.at, span))
+  } else if from.at != to.at {
+    @changes.add(slide(from.at, to.at, span))
+  }
+
+  if from.reach != to.reach { @stretches.add(stretch(sprite, from.reach, to.reach, span)) }
+  if from.paint != to.paint { @changes.add(repaint(to.paint, span.begin)) }
+}
+
+pub fn Span.timing(self) -> Text { "begin='{@begin}ms' dur='{@length}ms' fill='freeze'" }
+
+const easing = ".4 0 .2 1"
+const one_leg = "calcMode='spline' keyTimes='0;1' keySplines='{easing}'"
+const three_legs = "calcMode='spline' keyTimes='0;.25;.7;1' keySplines='{easing};{easing};{easing}'"
+
+fn fade(from: Int, to: Int, span: Span) -> Text {
+  "<animate attributeName='opacity' values='{from};{to}' {span.timing()}/>\n"
+}
+
+fn translate(stops: [Point], pacing: Str, span: Span) -> Text {
+  values = stops.map(stop => "{stop.x} {stop.y}").join(";")
+  "<animateTransform attributeName='transform' type='translate' values='{values}' "
+    + "{span.timing()} {pacing}/>\n"
+}
+
+fn slide(from: Point, to: Point, span: Span) -> Text { translate([from, to], one_leg, span) }
+
+// Goes up or down, along the space above the lower row, and up or down again, so that the key
+// doesn't slide over the other keys of either row.
+fn travel(from: Point, to: Point, span: Span) -> Text {
+  lane = max(from.y, to.y) - clearance
+  translate([from, Point { ..from, y: lane }, Point { ..to, y: lane }, to], three_legs, span)
+}
+
+fn stretch(sprite: Sprite, from: Int, to: Int, span: Span) -> Text {
+  attribute = if sprite is :edge(_) { "x2" } else { "width" }
+  "<animate attributeName='{attribute}' values='{from};{to}' {span.timing()} {one_leg}/>\n"
+}
+
+fn repaint(paint: frame.Paint, time: Int) -> Text {
+  """
+    <set attributeName='fill' to='{paint.fill}' begin='{time}ms'/>
+    <set attributeName='stroke' to='{paint.stroke}' begin='{time}ms'/>
+
+    """
+}
+
+// Later layers are drawn over earlier ones.
+table layer(sprite: Sprite) -> Int {
+  :edge(_) => 0
+  :node(_) => 1
+  :pointer => 2
+  :key(_)  => 3
+}
+
+pub fn Animation.svg(self, view: View) -> Text {
+  var groups = ""
+  for sprite in @tracks.keys().sorted_by(sprite => layer(sprite)) {
+    track = @tracks[sprite]
+    pose = track.first
+    opacity = if track.is_shown_at_first { 1 } else { 0 }
+    groups.add("""
+      <g transform='translate({pose.at.x} {pose.at.y})' opacity='{opacity}' fill='{pose.paint.fill}' stroke='{pose.paint.stroke}'>
+      {shape(sprite, track, view)}
+      {track.changes}</g>
+
+      """)
+  }
+
+  groups
+}
+
+fn shape(sprite: Sprite, track: Track, view: View) -> Text {
+  reach = track.first.reach
+  match sprite {
+    :edge(_) => "<line x2='{reach}' y2='{node_height - view.row_pitch}' stroke-width='2'>\n{track.stretches}</line>"
+    :node(_) => "<rect y='{-node_height / 2}' width='{reach}' height='{node_height}' rx='8' stroke-width='2'>\n{track.stretches}</rect>"
+    :pointer => "<path d='M0 -2l-8 -13h16z' stroke-linejoin='round'/>"
+    :key(key) => {
+      width = view.stage.cell_width - 4
+      """
+        <rect x='{-width / 2}' y='{-tile_height / 2}' width='{width}' height='{tile_height}' rx='5'/>
+        <text class='key' y='7' fill='#16202e' stroke='none'>{key}</text>
+        """
+    }
+  }
+}

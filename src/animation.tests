@@ -1,0 +1,37 @@
+import ./layout { Stage }
+
+const view = View {
+  stage: Stage { cell_width: 40, width: 900, opening_left: 0 },
+  width: 900,
+  height: 400,
+  leaf_y: 300,
+  row_pitch: 120,
+}
+
+fn key_at(x: Int, y: Int) -> Frame {
+  Map.of_pairs([(Sprite.key(7), Pose { at: Point { x, y }, paint: :tile, is_in_node: true })])
+}
+
+fn animate(frames: [Frame]) -> Text {
+  var animation = Animation(frames[0])
+  for index in 1..frames.size {
+    animation.advance(frames[index], Span { begin: index * 2000, length: 1000 })
+  }
+
+  animation.svg(view)
+}
+
+test "what stays still has no animation" {
+  expect not animate([key_at(10, 300), key_at(10, 300)]).contains("<animate")
+}
+
+test "a key changes rows by the lane above the lower one" {
+  expect animate([key_at(10, 300), key_at(90, 180)])
+    .contains("values='10 300;10 242;90 242;90 180' begin='2000ms' dur='1000ms'")
+}
+
+test "a key that's deleted and inserted again is still one element" {
+  svg = animate([key_at(10, 300), Frame(), key_at(50, 300)])
+  expect svg.count(">7</text>") == 1
+  expect svg.contains("values='1;0' begin='2000ms'") and svg.contains("values='0;1' begin='4000ms'")
+}
