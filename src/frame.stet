@@ -5,7 +5,7 @@ import ./storyboard { Scene, Tone }
 
 // The part of the slide that the tree is scaled to fit.
 pub const area_width = 1200
-pub const area_height = 470
+const area_height = 470
 
 pub const tile_height = 36
 pub const node_height = tile_height + 2 * layout.padding
@@ -20,11 +20,11 @@ const footroom = node_height / 2 + 8
 pub type Sprite = edge(NodeId) | node(NodeId) | key(Int) | pointer
 
 pub table Paint | fill: Str | stroke: Str {
-  plain         | "#e4e9f0" | "#94a0b2"
-  visited       | "#cfe2ff" | "#2563eb"
-  troubled      | "#ffc9c4" | "#d92d20"
-  helping       | "#c4f0d4" | "#12874a"
-  tile          | "#ffffff" | "#b6bfcc"
+  plain         | "#d9e0ea" | "#94a0b2"
+  visited       | "#b5d0ff" | "#2563eb"
+  troubled      | "#ffb3ab" | "#d92d20"
+  helping       | "#a3e6bb" | "#12874a"
+  tile          | "#ffffff" | "#ffffff"
   starred       | "#ffd54a" | "#9a6b00"
   ink           | "#2563eb" | "#2563eb"
 }

@@ -3,7 +3,7 @@ import ./figure { Figure, NodeId }
 import ./spacing { Wish }
 
 pub const padding = 4  // Between a node's edge and its cells.
-pub const node_gap = 14
+pub const node_gap = 20
 
 pub data Place {
   left: Int,

@@ -3,17 +3,24 @@ import io
 import system
 import ./btree
 import ./script
+import ./slide
 import ./storyboard
+import ./timeline
 
-// Narrates the B-tree operations that are listed in FILE, or on standard input.
+// Makes an animated SVG of the B-tree operations that are listed in FILE, or on standard input.
+// A list looks like this: start 10 20 30, insert 40 50, delete 20, search 30
 data Options {
   file: cli.File?,
-  capacity: btree.Capacity,  // the most keys that a node may hold, 2 or more
+  capacity: btree.Capacity,     // the most keys that a node may hold, 2 or more
+  out: cli.File?,               // save the SVG here, instead of printing it
+  speed: timeline.Speed = 100,  // a percentage of the normal speed
 }
 
-Options is cli.Cli { file as "FILE", capacity as "-c --capacity" }
+Options is cli.Cli {
+  file as "FILE", capacity as "-c --capacity", out as "-o --out"
+}
 
-type Failure = bad_script(Text) | read_failed(Text) | write_failed(Text)
+type Failure = bad_script(Text) | out_is_input | read_failed(Text) | write_failed(Text)
 
 fn read_script(file: cli.File?) -> script.Script {
   bytes = io.reader_or_stdin(file?.path()).read_all() catch e { fail Failure.read_failed("{e}") }
@@ -23,7 +30,17 @@ fn read_script(file: cli.File?) -> script.Script {
 
 fn run(options: Options) {
   board = storyboard.stage(read_script(options.file), options.capacity)
-  for scene in board.scenes() { Console.print(scene.caption) }
+  svg = slide.draw(board, timeline.schedule(board, options.speed))
+
+  {
+    if options.file is some(file) and options.out is some(out) {
+      if io.is_same_file(file.path(), out.path()) { fail Failure.out_is_input }
+    }
+
+    io.save_or_print(options.out?.path(), add => add(svg))
+  } catch io.Error(e) {
+    fail Failure.write_failed("{e}")
+  }
 }
 
 fn report(exit_code: u8, message: Str) -> u8 {
@@ -35,6 +52,7 @@ fn main() -> u8 {
   run(options) catch failure {
     return match failure {
       :bad_script(message) => report(1, message)
+      :out_is_input => report(2, "--out would overwrite the list of operations")
       :read_failed(message) => report(2, message)
       :write_failed(message) => report(3, message)
     }

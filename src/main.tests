@@ -1,5 +1,5 @@
 // These tests run the real main on a simulated machine.
-import server/scenarios { CommandResult, run_command }
+import server/scenarios { CommandResult, read_file, run_command }
 
 fn with_tool(scene: fn()) {
   scenarios.run(main, autostart: false, files: [("in", "insert 1 2\n")], scene)
@@ -21,5 +21,28 @@ test "a mistake in the list exits with 1, and a missing file with 2" with scenar
 
     expect run_command("-c 3 x")
       == CommandResult { exit_code: 2, stderr: "rebalance: \"x\": no such file or folder\n" }
+  })
+}
+
+test "--out saves the SVG, but never over the list of operations" with scenarios {
+  with_tool(() => {
+    expect run_command("-c 3 in -o tree.svg").exit_code == 0
+    expect read_file("tree.svg") == run_command("-c 3 in").stdout
+
+    expect run_command("-c 3 in -o ./in") == CommandResult {
+      exit_code: 2,
+      stderr: "rebalance: --out would overwrite the list of operations\n",
+    }
+
+    expect read_file("in") == "insert 1 2\n"
+    expect run_command("-c 3 in -o missing/tree.svg").exit_code == 3
+  })
+}
+
+test "a capacity is required, and numbers are checked" with scenarios {
+  with_tool(() => {
+    for options in ["", "-c 1", "-c x", "-c 3 --speed 0"] {
+      expect run_command("in {options}").exit_code == 2
+    }
   })
 }

@@ -1,0 +1,100 @@
+// Puts the whole SVG together: a 16:9 slide with a heading, the moving tree and a caption.
+import codec
+import ./animation { Animation, Span }
+import ./captions
+import ./frame { View, area_width }
+import ./layout { Layout }
+import ./storyboard { Storyboard }
+import ./timeline { Chapter, Cue, Timeline }
+
+pub fn draw(board: Storyboard, lesson: Timeline) -> Text {
+  view = View.fit(board.scenes())
+  scale = F64(area_width) / F64(view.width)
+  whole = Span { begin: 0, length: lesson.length() }
+  """
+    <svg xmlns='http://www.w3.org/2000/svg' viewBox='0 0 1280 720' font-family='Helvetica, Arial, sans-serif' fill='#16202e'>
+    <title>A B-tree rebalances</title>
+    <rect width='1280' height='720' fill='#fcfcfa'/>
+    <rect y='580' width='1280' height='140' fill='#16202e'/>
+    <text x='1240' y='52' font-size='22' text-anchor='end' fill='#566173'>{captions.rules(board.capacity)}</text>
+    {lesson.chapters.map(chapter => heading(chapter, whole)).join("")}
+    <g transform='translate(40 88) scale({scale.to_fixed(6)})' font-size='20' font-weight='bold' text-anchor='middle'>
+    {tree(lesson, view)}</g>
+    {lesson.cues.map(cue => caption(cue, whole)).join("")}
+    <rect y='715' width='0' height='5' fill='#6ea3ff'>
+    <animate attributeName='width' values='0;1280' {whole.timing()}/>
+    </rect>
+    </svg>
+
+    """
+}
+
+fn tree(lesson: Timeline, view: View) -> Text {
+  opening = lesson.cues[0].scene
+  var places = view.stage.arrange(opening.figure, Layout {})
+  var movie = Animation(view.frame(opening, places))
+  for cue in lesson.cues[1..] {
+    places = view.stage.arrange(cue.scene.figure, places)
+    movie.advance(view.frame(cue.scene, places), lesson.motion(cue))
+  }
+
+  movie.svg(view)
+}
+
+// A viewer that doesn't animate shows what comes first, and what comes last stays up at the end.
+fn shown_during(span: Span, whole: Span, content: Str) -> Text {
+  var group = "<g display='{if span.begin == 0 { "inline" } else { "none" }}'>\n{content}"
+  if span.begin > 0 {
+    group.add("<set attributeName='display' to='inline' begin='{span.begin}ms'/>\n")
+  }
+
+  if span.end() < whole.end() {
+    group.add("<set attributeName='display' to='none' begin='{span.end()}ms'/>\n")
+  }
+
+  group + "</g>\n"
+}
+
+fn escaped(text: Str) -> Text { codec.escape_markup(text, ascii_set("&<>")) }
+
+fn heading(chapter: Chapter, whole: Span) -> Text {
+  shown_during(chapter.span, whole, """
+    <text x='40' y='54' font-size='34' font-weight='bold'>{escaped(chapter.title)}<tspan dx='18' font-size='22' font-weight='normal' fill='#566173'>{chapter.counter}</tspan></text>
+
+    """)
+}
+
+// This many letters fit across the slide, even in a wide typeface.
+const line_length = 80
+const line_height = 32
+
+// Starts a line for each sentence if the text needs more than one line, and then wraps at words.
+fn wrapped(text: Str) -> List<Text> {
+  if text.size <= line_length { return [text] }
+
+  var lines: List<Text> = [""]
+  for word in text.words() {
+    edit line = lines[lines.size - 1]
+    if line.is_empty() {
+      line.add(word)
+    } else if line.ends_with(".") or line.size + 1 + word.size > line_length {
+      lines.push(word)
+    } else {
+      line.add(" {word}")
+    }
+  }
+
+  lines
+}
+
+fn caption(cue: Cue, whole: Span) -> Text {
+  lines = wrapped(cue.scene.caption)
+  top = 657 - (lines.size - 1) * line_height / 2
+  var content = ""
+  for index, line in lines {
+    content.add("<text class='caption' x='640' y='{top + index * line_height}' font-size='26' ")
+    content.add("text-anchor='middle' fill='#ffffff'>{escaped(line)}</text>\n")
+  }
+
+  shown_during(cue.span, whole, content)
+}
