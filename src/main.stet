@@ -2,6 +2,7 @@ import cli
 import io
 import system
 import ./btree
+import ./questions
 import ./script
 import ./slide
 import ./storyboard
@@ -11,9 +12,11 @@ import ./timeline
 // A list looks like this: start 10 20 30, insert 40 50, delete 20, search 30
 data Options {
   file: cli.File?,
-  capacity: btree.Capacity,     // the most keys that a node may hold, 2 or more
-  out: cli.File?,               // save the SVG here, instead of printing it
-  speed: timeline.Speed = 100,  // a percentage of the normal speed
+  capacity: btree.Capacity,           // the most keys that a node may hold
+  out: cli.File?,                     // save the SVG here, instead of printing it
+  questions: questions.Count = 3,     // the most questions to ask
+  pause: timeline.PauseSeconds = 12,  // how many seconds each question waits
+  speed: timeline.Speed = 100,        // a percentage of the normal speed
 }
 
 Options is cli.Cli {
@@ -30,7 +33,9 @@ fn read_script(file: cli.File?) -> script.Script {
 
 fn run(options: Options) {
   board = storyboard.stage(read_script(options.file), options.capacity)
-  svg = slide.draw(board, timeline.schedule(board, options.speed))
+  quiz = questions.pose(board, options.questions)
+  lesson = timeline.schedule(board, quiz, options.speed, options.pause)
+  svg = slide.draw(board, lesson)
 
   {
     if options.file is some(file) and options.out is some(out) {

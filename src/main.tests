@@ -41,7 +41,7 @@ test "--out saves the SVG, but never over the list of operations" with scenarios
 
 test "a capacity is required, and numbers are checked" with scenarios {
   with_tool(() => {
-    for options in ["", "-c 1", "-c x", "-c 3 --speed 0"] {
+    for options in ["", "-c 1", "-c x", "-c 3 --speed 0", "-c 3 --pause 0", "-c 3 --questions -1"] {
       expect run_command("in {options}").exit_code == 2
     }
   })

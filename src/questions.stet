@@ -2,10 +2,12 @@
 import ./btree { Capacity, Repair }
 import ./storyboard { Act, Storyboard }
 
+pub type Count = Int where it >= 0, "can't be negative"
+
 // A question is asked just before its operation's first repair.
 pub data Question { act_index: Size, prompt: Text, answer: Text }
 
-pub fn pose(board: Storyboard, wanted: Size) -> List<Question> {
+pub fn pose(board: Storyboard, wanted: Count) -> List<Question> {
   var candidates = List<Candidate>(), times_seen = Map<List<Str>, Int>()
   for act_index, act in board.acts {
     if act.events.is_empty() { continue }
@@ -30,7 +32,7 @@ data Candidate {
 }
 
 // Among equals, it prefers a run of repairs that the class has seen less often.
-fn most_eventful(candidates: [Candidate], wanted: Size) -> List<Candidate> {
+fn most_eventful(candidates: [Candidate], wanted: Count) -> List<Candidate> {
   claim result.size == min(wanted, candidates.size)
   claim every chosen in result { candidates.has(chosen) }
   claim every chosen in result {

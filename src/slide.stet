@@ -66,7 +66,7 @@ fn heading(chapter: Chapter, whole: Span) -> Text {
 
 // This many letters fit across the slide, even in a wide typeface.
 const line_length = 80
-const line_height = 32
+const line_height = 31
 
 // Starts a line for each sentence if the text needs more than one line, and then wraps at words.
 fn wrapped(text: Str) -> List<Text> {
@@ -77,7 +77,9 @@ fn wrapped(text: Str) -> List<Text> {
     edit line = lines[lines.size - 1]
     if line.is_empty() {
       line.add(word)
-    } else if line.ends_with(".") or line.size + 1 + word.size > line_length {
+    } else if line.ends_with(".")
+        or line.ends_with("?")
+        or line.size + 1 + word.size > line_length {
       lines.push(word)
     } else {
       line.add(" {word}")
@@ -88,13 +90,37 @@ fn wrapped(text: Str) -> List<Text> {
 }
 
 fn caption(cue: Cue, whole: Span) -> Text {
-  lines = wrapped(cue.scene.caption)
-  top = 657 - (lines.size - 1) * line_height / 2
-  var content = ""
+  countdown = """
+    <rect y='576' width='1280' height='6' fill='#d97706'>
+    <animate attributeName='width' values='1280;0' {cue.span.timing()}/>
+    </rect>
+
+    """
+
+  shown_during(cue.span, whole, match cue.voice {
+    :narration => centered(cue.text, 657, "#ffffff")
+    :question(number) =>
+      card("QUESTION {number}: PAUSE AND PREDICT", cue.text, "#ffe58a") + countdown
+    :answer(number) => card("ANSWER {number}", cue.text, "#c4f0d4")
+  })
+}
+
+fn card(label: Str, text: Str, color: Str) -> Text {
+  """
+    <rect y='580' width='1280' height='140' fill='{color}'/>
+    <text x='640' y='606' font-size='16' font-weight='bold' letter-spacing='2' text-anchor='middle'>{label}</text>
+    {centered(text, 668, "#16202e")}
+    """
+}
+
+fn centered(text: Str, middle_y: Int, color: Str) -> Text {
+  lines = wrapped(text)
+  top = middle_y - (lines.size - 1) * line_height / 2
+  var svg = ""
   for index, line in lines {
-    content.add("<text class='caption' x='640' y='{top + index * line_height}' font-size='26' ")
-    content.add("text-anchor='middle' fill='#ffffff'>{escaped(line)}</text>\n")
+    svg.add("<text class='caption' x='640' y='{top + index * line_height}' font-size='26' ")
+    svg.add("text-anchor='middle' fill='{color}'>{escaped(line)}</text>\n")
   }
 
-  shown_during(cue.span, whole, content)
+  svg
 }
