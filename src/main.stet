@@ -4,6 +4,7 @@ import system
 import ./btree
 import ./questions
 import ./script
+import ./sheet
 import ./slide
 import ./storyboard
 import ./timeline
@@ -13,7 +14,7 @@ import ./timeline
 data Options {
   file: cli.File?,
   capacity: btree.Capacity,           // the most keys that a node may hold
-  out: cli.File?,                     // save the SVG here, instead of printing it
+  out: cli.File?,                     // save the SVG here, and print the questions as a handout
   questions: questions.Count = 3,     // the most questions to ask
   pause: timeline.PauseSeconds = 12,  // how many seconds each question waits
   speed: timeline.Speed = 100,        // a percentage of the normal speed
@@ -43,6 +44,7 @@ fn run(options: Options) {
     }
 
     io.save_or_print(options.out?.path(), add => add(svg))
+    if options.out is not none { io.write_stdout(sheet.write(board, lesson)) }
   } catch io.Error(e) {
     fail Failure.write_failed("{e}")
   }

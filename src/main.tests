@@ -39,6 +39,16 @@ test "--out saves the SVG, but never over the list of operations" with scenarios
   })
 }
 
+test "the handout is printed only if the SVG is saved" with scenarios {
+  with_tool(() => {
+    handout = run_command("-c 2 -o tree.svg", input: "insert 1 2 3").stdout
+    expect handout.ends_with("Answers\n1. 2 moved up. 1 node split, and the tree got taller.\n")
+    expect run_command("-c 2", input: "insert 1 2 3").stdout.ends_with("</svg>\n")
+    expect run_command("-c 2 -o tree.svg --questions 0", input: "insert 1 2 3").stdout
+      .ends_with("It has no questions.\n")
+  })
+}
+
 test "a capacity is required, and numbers are checked" with scenarios {
   with_tool(() => {
     for options in ["", "-c 1", "-c x", "-c 3 --speed 0", "-c 3 --pause 0", "-c 3 --questions -1"] {

@@ -1,0 +1,39 @@
+import ./questions
+import ./script
+
+fn sheet_for(text: Str) -> Text {
+  board = storyboard.stage(script.parse(text), 2)
+  write(board, timeline.schedule(board, questions.pose(board, 3), 100, 10))
+}
+
+test "the sheet has each question with its tree and time, and then the answers" {
+  expect sheet_for("start 1 2 3 4 5 6 insert 7 delete 1") == """
+    The animation takes 1:34. A node holds 1 to 2 keys, and * marks the one to repair.
+
+    1. Insert 7 (at 0:11)
+
+             [2 4]
+         [1] [3] [5 6 7]*
+
+       Which key will move up out of the overfull leaf?
+       How many nodes will split, and will the tree get taller?
+
+    2. Delete 1 (at 0:53)
+
+               [4]
+           [2]     [6]
+         []* [3] [5] [7]
+
+       Will the short leaf borrow or merge, and which key will come down into it?
+       How many levels will need repair, and will the tree get shorter?
+       (If either neighbor would do, it uses the left one.)
+
+    Answers
+    1. 6 moved up. 2 nodes split, and the tree got taller.
+    2. It merged with its right neighbor, and 2 came down. 2 levels needed repair, and the tree got shorter.
+
+    """
+}
+
+expect sheet_for("insert 1") == "The animation takes 0:08. It has no questions.\n"
+expect clock(3_725_999) == "62:05"
