@@ -1,3 +1,4 @@
+import ./player { DrawnKey }
 import ./questions
 import ./samples { Sample }
 
@@ -15,5 +16,73 @@ test "every caption fits in three lines, even with the longest keys" (sample: Sa
   board = storyboard.stage(lesson, sample.capacity)
   for cue in timeline.schedule(board, questions.pose(board, 30), 100, 10).cues {
     expect wrapped(cue.text).size <= 3
+  }
+}
+
+fn play(sample: Sample, speed: timeline.Speed) -> (Timeline, List<DrawnKey>) {
+  board = storyboard.stage(sample.script(25), sample.capacity)
+  lesson = timeline.schedule(board, questions.pose(board, 3), speed, 10)
+  (lesson, player.read_keys(draw(board, lesson)))
+}
+
+fn visible_keys(drawn: [DrawnKey], time: Int) -> List<Int> {
+  drawn.filter(each => each.is_visible(time)).map(each => each.key).sorted()
+}
+
+test "the SVG shows each stored key exactly once, in every scene" (sample: Sample) {
+  (lesson, drawn) = play(sample, 100)
+  script = sample.script(25)
+  var stored = Set.of(script.start)
+  expect visible_keys(drawn, 0) == stored.keys().sorted()
+
+  for index, operation in script.operations {
+    before = stored.keys().sorted()
+    if operation.verb == :insert { stored.add(operation.key) }
+    if operation.verb == :delete { _ = stored.swap_remove(operation.key) }
+    after = stored.keys().sorted()
+
+    chapter = lesson.chapters[index + 1].span
+    expect visible_keys(drawn, chapter.end() - 2) == after
+    for cue in lesson.cues.filter(cue => chapter.begin <= cue.span.begin < chapter.end()) {
+      expect [before, after].has(visible_keys(drawn, cue.span.end() - 2))
+    }
+  }
+}
+
+test "in the SVG no key jumps, and at most one changes rows at a time" (
+  sample: Sample,
+  speed: timeline.Speed,
+) {
+  (_, drawn) = play(sample, speed)
+  var climbs = List<player.Move>()
+  for each in drawn {
+    var at = each.start, free_from = 0
+    for move in each.moves {
+      expect move.from == at and move.begin >= free_from
+      at = move.to
+      free_from = move.end
+      if not each.is_visible(move.begin) { continue }
+      expect (move.end - move.begin) * speed >= 600 * 100
+      if move.from.y != move.to.y { climbs.push(move) }
+    }
+  }
+
+  climbs.sort_by(move => move.begin)
+  for index in 1..climbs.size { expect climbs[index - 1].end <= climbs[index].begin }
+}
+
+test "in the SVG no key rests on another, and each row is in order" (sample: Sample) {
+  (lesson, drawn) = play(sample, 100)
+  for cue in lesson.cues {
+    time = cue.span.end() - 2
+    shown = drawn.filter(each => each.is_visible(time)).sorted_by(each => each.key)
+    spots = shown.map(each => each.spot(time))
+    for later in 0..shown.size {
+      for earlier in 0..later {
+        if (spots[later].y - spots[earlier].y).abs() < shown[later].height {
+          expect spots[earlier].x + shown[earlier].width <= spots[later].x
+        }
+      }
+    }
   }
 }
