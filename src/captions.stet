@@ -50,12 +50,13 @@ pub fn placed(key: Int, is_overfull: Bool) -> Text {
   "{key} drops in. The leaf has room, so there's nothing to repair."
 }
 
-pub fn lifted(key: Int, is_root: Bool) -> Text {
+pub fn lifted(key: Int, key_count: Size, is_root: Bool) -> Text {
+  middle = if key_count % 2 == 0 { "lower middle" } else { "middle" }
   if is_root {
-    return "The root splits. Its middle key, {key}, moves up into a new root."
+    return "The root splits. Its {middle} key, {key}, moves up into a new root."
   }
 
-  "The node splits. Its middle key, {key}, moves up into the parent."
+  "The node splits. Its {middle} key, {key}, moves up into the parent."
 }
 
 pub fn divided(key: Int, was_root: Bool, is_parent_overfull: Bool) -> Text {
@@ -101,7 +102,7 @@ pub fn will_merge(side: Side, has_two_neighbors: Bool) -> Text {
     return "Neither neighbor can spare a key, so it merges with the {side.name} one."
   }
 
-  "Its only neighbor can't spare a key, so the two merge."
+  "Its only neighbor under this parent can't spare a key, so the two merge."
 }
 
 pub fn lowered(key: Int) -> Text { "The key between them, {key}, comes down from the parent." }

@@ -8,7 +8,7 @@ fn sheet_for(text: Str) -> Text {
 
 test "the sheet has each question with its tree and time, and then the answers" {
   expect sheet_for("start 1 2 3 4 5 6 insert 7 delete 1") == """
-    The animation takes 1:34. A node holds 1 to 2 keys, and * marks the one to repair.
+    The animation takes 1:35. A node holds 1 to 2 keys, and * marks the one to repair.
 
     1. Insert 7 (at 0:11)
 

@@ -15,11 +15,11 @@ pub fn draw(board: Storyboard, lesson: Timeline) -> Text {
     <svg xmlns='http://www.w3.org/2000/svg' viewBox='0 0 1280 720' font-family='Helvetica, Arial, sans-serif' fill='#16202e'>
     <title>A B-tree rebalances</title>
     <rect width='1280' height='720' fill='#fcfcfa'/>
-    <rect y='580' width='1280' height='140' fill='#16202e'/>
     <text x='1240' y='52' font-size='22' text-anchor='end' fill='#566173'>{captions.rules(board.capacity)}</text>
     {lesson.chapters.map(chapter => heading(chapter, whole)).join("")}
-    <g transform='translate(40 88) scale({scale.to_fixed(6)})' font-size='20' font-weight='bold' text-anchor='middle'>
+    <g transform='translate(40 88) scale({scale.to_fixed(9)})' font-size='20' font-weight='bold' text-anchor='middle'>
     {tree(lesson, view)}</g>
+    <rect y='580' width='1280' height='140' fill='#16202e'/>
     {lesson.cues.map(cue => caption(cue, whole)).join("")}
     <rect y='715' width='0' height='5' fill='#6ea3ff'>
     <animate attributeName='width' values='0;1280' {whole.timing()}/>

@@ -206,7 +206,7 @@ fn Director.show_split(edit self, route: [Size], child: Size?) -> Int {
   key = node.key(middle)
 
   @root.edit_at(route, parent => parent.lift_key(index, middle))
-  @shoot(captions.lifted(key, is_root), spotlight(node.id, true, key))
+  @shoot(captions.lifted(key, node.cells.size, is_root), spotlight(node.id, true, key))
 
   sibling_id = @ids.next()
   @root.edit_at(route, parent => parent.divide(index, middle, sibling_id))

@@ -46,6 +46,9 @@ test "each split takes two scenes" {
   ]
 }
 
+expect captions_of(3, "start 1 2 3 insert 4")[2]
+  == "The root splits. Its lower middle key, 2, moves up into a new root."
+
 test "a borrow passes one key down and another up" {
   expect captions_of(2, "start 10 20 30 40 delete 10")[2..] == [
     "10 is removed. Now the leaf is one key short.",
@@ -57,7 +60,7 @@ test "a borrow passes one key down and another up" {
 
 test "a merge can leave the parent to borrow a branch" {
   expect captions_of(2, "start 1 2 3 4 5 6 7 8 9 delete 1")[4..] == [
-    "Its only neighbor can't spare a key, so the two merge.",
+    "Its only neighbor under this parent can't spare a key, so the two merge.",
     "The key between them, 2, comes down from the parent.",
     "The two nodes become one. Now the parent is one key short.",
     "Its right neighbor has 2 keys and can spare one, so it borrows.",
@@ -73,7 +76,7 @@ test "deleting the root's key brings up its predecessor, and can shrink the tree
     "That's its predecessor, 1: the largest key in the branch to its left.",
     "2 is removed, which leaves a gap.",
     "1 moves up to fill the gap. Now the leaf is one key short.",
-    "Its only neighbor can't spare a key, so the two merge.",
+    "Its only neighbor under this parent can't spare a key, so the two merge.",
     "The key between them, 1, comes down from the parent.",
     "The two nodes become one. The root has no keys left.",
     "The empty root is dropped, and the tree is one level shorter.",
