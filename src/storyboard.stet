@@ -21,8 +21,7 @@ pub data Scene { figure: Figure, caption: Text, focus: Focus = Focus {} }
 
 pub data Event {
   repair: Repair,
-  node_keys: List<Int>,  // What the overfull or short node held.
-  moved_key: Int,        // The key that goes up in a split, or comes down in a borrow or a merge.
+  moved_key: Int,  // The key that goes up in a split, or comes down in a borrow or a merge.
 }
 
 // The scenes of one operation.
@@ -82,7 +81,6 @@ fn Director.perform(edit self, operation: Operation) -> Act {
 
   var act = Act { operation, lead_up: replace(edit @scenes, []) }
   for repair in repairs {
-    node_keys = @root.descendant(route).own_keys()
     index = route.pop()
     moved_key = match repair {
       :split => @show_split(route, index)
@@ -90,7 +88,7 @@ fn Director.perform(edit self, operation: Operation) -> Act {
       :merge(side) => @show_merge(route, index else panic("the root is never short"), side)
     }
 
-    act.events.push(Event { repair, node_keys, moved_key })
+    act.events.push(Event { repair, moved_key })
   }
 
   if @root.cells.is_empty() and not @root.is_leaf() {

@@ -40,10 +40,8 @@ test "each split takes two scenes" {
 
   act = last_act(2, "start 1 2 3 4 5 6 insert 7")
   expect act.levels_gained == 1
-  expect act.events == [
-    Event { repair: :split, node_keys: [5, 6, 7], moved_key: 6 },
-    Event { repair: :split, node_keys: [2, 4, 6], moved_key: 4 },
-  ]
+  expect act.events
+    == [Event { repair: :split, moved_key: 6 }, Event { repair: :split, moved_key: 4 }]
 }
 
 expect captions_of(3, "start 1 2 3 insert 4")[2]
