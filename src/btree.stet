@@ -1,4 +1,6 @@
 // A B-tree that reports the repairs that it makes. It knows nothing about pictures.
+must only panic explicitly
+
 part proofs/btree
 
 // The most keys that a node may hold. With less than 2, a split would leave an empty node.
@@ -70,6 +72,10 @@ spec fn is_filled(node: Node, capacity: Int) -> Bool {
 
 spec fn is_filled_below(node: Node, capacity: Int) -> Bool {
   every child in node.children { is_filled(child, capacity) }
+}
+
+spec fn is_never_empty(node: Node) -> Bool {
+  node.keys.size > 0 and every child in node.children { is_never_empty(child) }
 }
 
 spec fn has_leaf_at(node: Node, depth: Int) -> Bool {
@@ -190,6 +196,7 @@ fn Node.delete(edit self, key: Int, capacity: Capacity) -> List<Repair> {
     without_last(in_order(@children[slot]))
   }
 
+  proof filled_is_never_empty(@children[slot], capacity)
   if is_here { @keys[slot] = @children[slot].largest_key() }
   var repairs = @children[slot].delete(if is_here { @keys[slot] } else { key }, capacity)
   proof around_child(self, slot)
@@ -198,7 +205,7 @@ fn Node.delete(edit self, key: Int, capacity: Capacity) -> List<Repair> {
 }
 
 fn Node.largest_key(self) -> Int {
-  proved require is_balanced(self)
+  proved require is_balanced(self), is_never_empty(self)
   claim in_order(self).size > 0 and result == in_order(self)[in_order(self).size - 1]
 
   proof if not @is_leaf() { around_child(self, @keys.size) }

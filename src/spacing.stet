@@ -12,9 +12,20 @@ pub data Wish {
 
 // The row has to be between 0 and `room`, unless that's none. Returns each thing's left edge.
 pub fn settle(wishes: [Wish], gap: Size, room: Int?) -> List<Int> {
+  claim result.size == wishes.size
+  claim every index in 1..result.size {
+    result[index - 1] + wishes[index - 1].width + gap <= result[index]
+  }
+
   // Taking away the room that earlier things need leaves just one rule: offsets never decrease.
   var packed = List<Int>(), end = 0
-  for wish in wishes {
+  for done, wish in wishes {
+    invariant packed.size == done
+    invariant done == 0 or end == packed[done - 1] + wishes[done - 1].width + gap
+    invariant every index in 1..done {
+      packed[index] == packed[index - 1] + wishes[index - 1].width + gap
+    }
+
     packed.push(end)
     end += wish.width + gap
   }
@@ -27,6 +38,8 @@ pub fn settle(wishes: [Wish], gap: Size, room: Int?) -> List<Int> {
   }
 
   for index in reverse 1..offsets.size {
+    invariant every later in max(index, 1)..offsets.size { offsets[later - 1] <= offsets[later] }
+
     offsets[index - 1] = min(offsets[index - 1], offsets[index])
   }
 
@@ -40,6 +53,8 @@ data Bend { offset: Int, change: Int }
 // so far, as a function of a limit on its last offset, is convex and ends flat. So it can be kept
 // as a sorted list of bends, and the last of those is where the flat part begins.
 fn best_offsets(wishes: [Wish], packed: [Int]) -> List<Int> {
+  claim result.size == wishes.size
+
   var bends = List<Bend>(), best = List<Int>()
   for index, wish in wishes {
     offset = wish.left - packed[index]

@@ -182,3 +182,7 @@ proof fn without_last(keys: [Int]) {
 
   without_key_between(keys[..keys.size - 1], [keys[keys.size - 1]], [], keys[keys.size - 1])
 }
+
+proof fn filled_is_never_empty(node: Node, capacity: Int) {
+  claim if capacity >= 2 and is_filled(node, capacity) { is_never_empty(node) }
+}
