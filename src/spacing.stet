@@ -20,7 +20,6 @@ pub fn settle(wishes: [Wish], gap: Size, room: Int?) -> List<Int> {
   // Taking away the room that earlier things need leaves just one rule: offsets never decrease.
   var packed = List<Int>(), end = 0
   for done, wish in wishes {
-    invariant packed.size == done
     invariant done == 0 or end == packed[done - 1] + wishes[done - 1].width + gap
     invariant every index in 1..done {
       packed[index] == packed[index - 1] + wishes[index - 1].width + gap

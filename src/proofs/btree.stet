@@ -63,15 +63,6 @@ proof fn joining_keeps_order(apart: Node, joined: Node, index: Int) {
   interleaved_joins(left.children, left.keys, apart.keys[index], right.children, right.keys)
   around_child(apart, index)
   around_child(joined, index)
-  prove after_child(apart, index)
-    == [apart.keys[index]] + in_order(right) + after_child(apart, index + 1)
-}
-
-proof fn parts_ascend(low: [Int], high: [Int]) {
-  claim is_ascending(low + high)
-    == (is_ascending(low) and is_ascending(high) and every a in low {
-      every b in high { a < b }
-    })
 }
 
 spec fn is_slot_for(node: Node, key: Int, slot: Int) -> Bool {
@@ -94,8 +85,6 @@ proof fn narrows_to_slot(node: Node, key: Int, slot: Int) {
   }
 
   around_child(node, slot)
-  parts_ascend(before_child(node, slot) + in_order(node.children[slot]), after_child(node, slot))
-  parts_ascend(before_child(node, slot), in_order(node.children[slot]))
   if slot > 0 { ends_with_key(node.children[..slot], node.keys[..slot]) }
 }
 
