@@ -115,7 +115,10 @@ pub fn View.frame(self, scene: Scene, layout: Layout) -> Frame {
     x = if is_on_cell { @cell_x(place, pointer.slot) } else { @stage.boundary(place, pointer.slot) }
     frame[:pointer] = Pose { at: Point { x, y: @row_y(place) - node_height / 2 }, paint: :ink }
     if focus.carried is some(key) {
-      frame[:key(key)] = Pose { at: Point { x, y: @row_y(place) - clearance }, paint: :starred }
+      // Above an outermost boundary, half of the key would otherwise hang off the stage.
+      margin = @stage.cell_width / 2
+      at = Point { x: x.clamp(margin, @width - margin), y: @row_y(place) - clearance }
+      frame[:key(key)] = Pose { at, paint: :starred }
     }
   }
 

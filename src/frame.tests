@@ -26,12 +26,21 @@ test "cells are wide enough for the longest key" {
   expect view.stage.cell_width == 16 + 12 * 8
 }
 
+test "a long key that's carried to the edge of the stage stays in view" {
+  (view, frames) =
+    frames_of(storyboard.stage(script.parse("start 1 2 3 4 5 6 7 8 9 insert -1000000000"), 2))
+  for frame in frames[1..] {
+    expect frame[:key(-1000000000)].at.x >= view.stage.cell_width / 2
+  }
+}
+
 test "everything is in view, and every edge joins two nodes" (sample: Sample) {
   (view, frames) = frames_of(storyboard.stage(sample.script(20), sample.capacity))
   for frame in frames {
     nodes = frame.filter_map((sprite, pose) => if sprite is :node(_) { pose } else { none })
     for sprite, pose in frame {
-      expect 0 <= pose.at.x <= view.width
+      margin = if sprite is :key(_) { view.stage.cell_width / 2 } else { 0 }
+      expect margin <= pose.at.x <= view.width - margin
       expect tile_height / 2 <= pose.at.y <= view.height - node_height / 2
       if sprite is :edge(_) {
         top = Point { x: pose.at.x + pose.reach, y: pose.at.y + node_height / 2 - view.row_pitch }
