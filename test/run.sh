@@ -1,5 +1,38 @@
 #!/bin/sh
-# Runs the built program, $PROGRAM, in an empty folder.
+# Runs the built program, $PROGRAM, in an empty folder, and reads its SVG with a real XML parser.
 set -e
 
-echo 'insert 1' | "$PROGRAM" -c 3 | grep -q '1 drops in'
+# Prints how many keys the SVG has an element for.
+count_keys() {
+  python3 -c '
+import sys, xml.etree.ElementTree as xml
+print(sum(e.get("class") == "key" for _, e in xml.iterparse(sys.argv[1])))' "$1"
+}
+
+echo 'start 10 20 30 40 50 60, insert 70, search 50, delete 10 40' > lesson.txt
+"$PROGRAM" --capacity 2 lesson.txt --out lesson.svg > handout.txt
+test "$(count_keys lesson.svg)" = 7
+grep -qF '1. 60 moved up. 2 nodes split, and the tree got taller.' handout.txt
+"$PROGRAM" --capacity 2 < lesson.txt | cmp - lesson.svg
+
+# An empty list, and the most extreme numbers.
+"$PROGRAM" -c 2 < /dev/null > empty.svg
+test "$(count_keys empty.svg)" = 0
+largest=9223372036854775807
+echo "insert $largest -9223372036854775808 0" | "$PROGRAM" -c $largest --questions $largest > wide.svg
+test "$(count_keys wide.svg)" = 3
+
+# A lesson that's far longer than any lecture: 500 keys go in and come out, in scrambled orders.
+awk 'BEGIN {
+  for (i = 0; i < 500; i++) print "insert", i * 211 % 500
+  for (i = 0; i < 500; i++) print "delete", i * 137 % 500
+}' > long.txt
+"$PROGRAM" -c 3 long.txt -o long.svg > handout.txt
+test "$(count_keys long.svg)" = 500
+grep -q 'The tree is empty\.' long.svg
+
+code=0
+echo 'insert x' | "$PROGRAM" -c 2 -o bad.svg 2> error.txt || code=$?
+test "$code" = 1
+test ! -e bad.svg
+grep -q 'line 1' error.txt
