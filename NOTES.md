@@ -20,3 +20,20 @@ The spec is a short brief. These are the readings that were chosen, for the owne
    none comes to rest on another.
 6. A branch that a scene doesn't affect moves no further than it must.
 7. The questions come at the most eventful operations, and their answers are what then happens.
+
+## Other rules
+- A split sends up the middle key, or the lower of two middle keys.
+- A short node's neighbors are the nodes beside it under the same parent. It borrows from the left
+  one if both can spare a key, and merges with the left one if it has both.
+- A deleted key above the leaves is always replaced by its predecessor.
+- Inserting a stored key, or deleting one that isn't stored, is shown as a search that changes
+  nothing.
+- Keys are 64-bit integers. `start` inserts its keys in the order given, off screen.
+- The leaves stay on one line, so the tree grows and shrinks at the top.
+- An operation is more eventful if it needs more repairs, and then if it changes the tree's height.
+  Among equals, a run of repairs that has come up less often wins, and then the earlier one.
+- An operation with no repair gets no question, so there may be fewer than were asked for.
+- A question comes just before the first repair, and its answer just after the last.
+- The animation has no script. It plays once and stays on its last scene, and a viewer that can't
+  animate shows the opening.
+- `--out` is refused if it names the list of operations.

@@ -1,3 +1,52 @@
 # rebalance
 
-Animates insertions, deletions and searches in a B-tree. So far it only reads the list of them.
+Animates insertions, deletions and searches in a B-tree, for a lecture. It writes one captioned SVG
+that plays in a browser. Each split, borrow and merge is broken into scenes that carry one key at a
+time, and at the most eventful operations it pauses to ask the class what will happen.
+
+    stet build    # writes tmp/main
+    tmp/main --capacity 2 examples/tour.txt --out tmp/tour.svg
+    echo 'insert 5 9 3 7 1, delete 9 7' | tmp/main -c 3 --speed 150 > tmp/quick.svg
+
+With `--out`, it also prints the questions as a handout, with their times and an answer key.
+
+| Option | Meaning |
+|-|-|
+| `-c`, `--capacity N` | The most keys that a node may hold, 2 or more. This is required. |
+| `-o`, `--out FILE` | Where to save the SVG. Without it, the SVG is printed. |
+| `--questions N` | The most questions to ask. The default is 3. |
+| `--pause N` | How many seconds a question waits, from 1 to 3600. The default is 12. |
+| `--speed N` | A percentage of the normal speed, from 10 to 1000. |
+
+The list comes from a file or standard input. It has the words `insert`, `delete` and `search`, each
+followed by one or more whole numbers. An opening `start` gives keys that are already in the tree.
+Commas and line breaks are optional, and `#` begins a comment. The exit code is 1 for a mistake in
+the list, 2 for a bad option or an unreadable file, and 3 if the output can't be written.
+
+A gold key is the one to watch. A red node needs repair, a green one is helping or has just been
+repaired, and blue marks the path of a search. The whole tree is scaled to fit a 16:9 slide, so it
+reads best with up to about 40 keys. The file grows with the square of the lesson: 45 operations
+make 0.3 MB, and 1,500 make about 70 MB in a second or two.
+
+## What's proved
+For every capacity and every list of operations:
+- The keys are in order. An insertion adds just its key, a deletion removes just its key, and a
+  search finds a key exactly when it's stored.
+- All leaves are at the same depth. No node is overfull, and none but the root is short.
+- A short node borrows whenever a neighbor can spare a key, and merges only otherwise.
+- The tree's own code never indexes out of range or overflows.
+
+Two smaller steps are proved as well. The step that spaces out a row leaves no overlap, for the
+widths that it's given. The step that picks questions takes as many as it can of those wanted, and
+passes over no operation that scored higher. Working out those widths and scores is only tested.
+
+## What's checked on every run
+Each scene holds each stored key exactly once, and each operation's last scene is the proved tree.
+If either failed, the program would stop without writing anything.
+
+## What's only tested
+- The SVG itself. Tests read the keys back out of it and play them: each stored key shows once, none
+  jumps or rests on another, and at most one changes rows at a time.
+- That unaffected branches move as little as they can. The spacing is compared with a search of
+  every arrangement of small rows, and in generated lessons a node only moves when it's pushed.
+- Reading the list, and the captions, questions, answers and handout.
