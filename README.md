@@ -48,5 +48,5 @@ If either failed, the program would stop without writing anything.
 - The SVG itself. Tests read the keys back out of it and play them: each stored key shows once, none
   jumps or rests on another, and at most one changes rows at a time.
 - That unaffected branches move as little as they can. The spacing is compared with a search of
-  every arrangement of small rows, and in generated lessons a node only moves when it's pushed.
+  every arrangement of small rows, and in generated lessons they only move when they're pushed.
 - Reading the list, and the captions, questions, answers and handout.

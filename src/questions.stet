@@ -34,7 +34,7 @@ data Candidate {
 // Among equals, it prefers a run of repairs that the class has seen less often.
 fn most_eventful(candidates: [Candidate], wanted: Count) -> List<Candidate> {
   claim result.size == min(wanted, candidates.size)
-  claim every chosen in result { candidates.has(chosen) }
+  claim every chosen in result { result.count_of(chosen) <= candidates.count_of(chosen) }
   claim every chosen in result {
     every other in candidates {
       result.has(other) or other.eventfulness <= chosen.eventfulness
