@@ -1,6 +1,10 @@
-import ./player { DrawnKey }
+import ./btree { Capacity }
+import ./figure { Figure }
+import ./picture { Picture }
+import ./player { DrawnKey, Movie }
 import ./questions
 import ./samples { Sample }
+import ./script { Script }
 
 expect wrapped("One. Two.") == ["One. Two."]
 
@@ -85,4 +89,68 @@ test "in the SVG no key rests on another, and each row is in order" (sample: Sam
       }
     }
   }
+}
+
+fn film(script: Script, capacity: Capacity, speed: timeline.Speed = 100) -> (Timeline, Movie) {
+  board = storyboard.stage(script, capacity)
+  lesson = timeline.schedule(board, questions.pose(board, 3), speed, 10)
+  (lesson, Movie.read(draw(board, lesson)))
+}
+
+// Writes a figure as DrawnNode.shown writes a picture.
+fn outline(node: Figure) -> Text {
+  var parts = List<Text>()
+  for index in 0..=node.cells.size {
+    if not node.is_leaf() and node.branches[index] is some(child) { parts.push(outline(child)) }
+    if index == node.cells.size { break }
+    if node.cells[index] is some(key) {
+      parts.push("{key}")
+    } else if node.cells.size > 1 {
+      parts.push("_")
+    }
+  }
+
+  "({parts.join(" ")})"
+}
+
+// When a cue's motion has just ended, and when the cue is about to.
+fn rests(lesson: Timeline, cue: Cue) -> List<Int> {
+  last = cue.span.end() - 1
+  [min(lesson.motion(cue).end(), last), last]
+}
+
+test "the SVG shows a split stage by stage" {
+  (lesson, movie) = film(script.parse("start 1 2 3 4 insert 5"), 2)
+  expect lesson.cues.map(cue => Picture.of(movie, cue.span.end() - 1).root.shown()) == [
+    "((1) 2 (3 4))",
+    "((1) 2 (3 4))",
+    "((1) 2 (3 4))",
+    "((1) 2 (3 4 5))",
+    "((1) 2 (3 4 5))",
+    "((1) 2 (3 _ 5) 4)",
+    "((1) 2 (3) 4 (5))",
+    "((1) 2 (3) 4 (5))",
+  ]
+}
+
+test "in the SVG every scene is a picture of its tree, with every key in plain view" (
+  sample: Sample,
+  speed: timeline.Speed,
+) {
+  (lesson, movie) = film(sample.script(12), sample.capacity, speed)
+  for cue in lesson.cues {
+    for time in rests(lesson, cue) {
+      seen = Picture.of(movie, time)
+      expect seen.root.shown() == outline(cue.scene.figure)
+      expect seen.loose_keys == (cue.scene.focus.carried.map(key => List.filled(1, key)) else [])
+    }
+  }
+}
+
+test "the SVG is still before it plays and after it ends" (sample: Sample) {
+  (lesson, movie) = film(sample.script(12), sample.capacity)
+  expect Picture.of(movie, -1).root.shown() == outline(lesson.cues[0].scene.figure)
+  expect movie.at(-1) == movie.at(0)
+  expect Picture.of(movie, lesson.length()) == Picture.of(movie, lesson.length() - 1)
+  expect movie.at(3 * lesson.length()) == movie.at(lesson.length())
 }
