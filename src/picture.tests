@@ -144,3 +144,9 @@ pub fn Picture.of(movie: Movie, time: Int) -> Picture {
   expect pieces.boxes == [] and pieces.edges == []
   Picture { root, loose_keys: pieces.tiles.map(tile => tile.key) }
 }
+
+// This holds even while things move.
+pub fn is_every_edge_on_a_node(marks: [Mark]) -> Bool {
+  edges = marks.filter(mark => mark.shape == :line)
+  edges.all(edge => marks.any(box => box.shape == :rect and stands_on(edge, box)))
+}

@@ -216,6 +216,19 @@ pub fn Movie.at(self, time: Int) -> List<Mark> {
   marks
 }
 
+fn Element.is_smooth(self) -> Bool {
+  @children.all(child => child.is_smooth()) and @changes.all(change => {
+    if change.begin == change.end { return true }
+    others = Element { ..self, children: [], changes: @changes.filter(other => other != change) }
+    first = change.values[0]
+    start = if change.attribute == "transform" { "translate({first})" } else { first }
+    [change.begin, change.end].all(time => others.get(change.attribute, time) == start)
+  })
+}
+
+// Whether each animation starts from the value that it finds, and has no other running beside it.
+pub fn Movie.is_smooth(self) -> Bool { @root.is_smooth() }
+
 // The rest follows each key through the whole lesson, in the coordinates that the tree is drawn in.
 pub data Spot { x: Int, y: Int }
 

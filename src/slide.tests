@@ -154,3 +154,17 @@ test "the SVG is still before it plays and after it ends" (sample: Sample) {
   expect Picture.of(movie, lesson.length()) == Picture.of(movie, lesson.length() - 1)
   expect movie.at(3 * lesson.length()) == movie.at(lesson.length())
 }
+
+test "in the SVG nodes and edges move smoothly, and stay together" (
+  sample: Sample,
+  speed: timeline.Speed,
+) {
+  (lesson, movie) = film(sample.script(12), sample.capacity, speed)
+  expect movie.is_smooth()
+  for cue in lesson.cues {
+    motion = lesson.motion(cue)
+    for percent in [10, 35, 60] {
+      expect picture.is_every_edge_on_a_node(movie.at(motion.begin + motion.length * percent / 100))
+    }
+  }
+}
