@@ -150,3 +150,15 @@ pub fn is_every_edge_on_a_node(marks: [Mark]) -> Bool {
   edges = marks.filter(mark => mark.shape == :line)
   edges.all(edge => marks.any(box => box.shape == :rect and stands_on(edge, box)))
 }
+
+// All the text but the keys, from the top of the slide down.
+pub fn words_on(marks: [Mark]) -> List<Text> {
+  var lines = List<(F64, Text)>()
+  for index, mark in marks {
+    :label(words) = mark.shape else continue
+    expect_legible(marks, index)
+    lines.push((mark.from.y, words))
+  }
+
+  lines.sorted_by(line => line.0).map(line => line.1)
+}

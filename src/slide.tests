@@ -168,3 +168,86 @@ test "in the SVG nodes and edges move smoothly, and stay together" (
     }
   }
 }
+
+test "the slide has the heading, the size of a node, and one caption, question or answer" {
+  (lesson, movie) = film(script.parse("start 1 2 insert 3 search 1"), 2)
+  rules = "A node holds 1 to 2 keys"
+  seen = lesson.cues.map(cue => picture.words_on(movie.at(cue.span.begin)))
+  expect seen[0] == ["A B-tree rebalances", rules, "The tree starts with 2 keys."]
+  expect seen[3] == [
+    "Insert 3 1 of 2",
+    rules,
+    "QUESTION 1: PAUSE AND PREDICT",
+    "Which key will move up out of the overfull leaf?",
+    "How many nodes will split, and will the tree get taller?",
+  ]
+  expect seen[6]
+    == ["Insert 3 1 of 2", rules, "ANSWER 1", "2 moved up. 1 node split, and the tree got taller."]
+  expect seen[8] == ["Search for 1 2 of 2", rules, "Found 1, after looking in 2 nodes."]
+}
+
+// All that the slide should say during each cue. This doesn't look at the timeline.
+fn transcript(board: Storyboard, quiz: [questions.Question]) -> List<Text> {
+  rules = "A node holds {board.capacity / 2} to {board.capacity} keys"
+  var pages: List<Text> = ["A B-tree rebalances {rules} {board.opening.caption}"], number = 0
+  for index, act in board.acts {
+    var texts = act.lead_up.map(scene => scene.caption)
+    repairs = act.repair_scenes.map(scene => scene.caption)
+    if quiz.get(number) is some(question) and question.act_index == index {
+      number += 1
+      texts.push("QUESTION {number}: PAUSE AND PREDICT {question.prompt}")
+      texts.extend(repairs)
+      texts.push("ANSWER {number} {question.answer}")
+    } else {
+      texts.extend(repairs)
+    }
+
+    heading = "{act.operation.title()} {index + 1} of {board.acts.size}"
+    for text in texts { pages.push("{heading} {rules} {text}") }
+  }
+
+  pages
+}
+
+test "in the SVG the right words, and only those, are showing from start to end of a cue" (
+  sample: Sample,
+  speed: timeline.Speed,
+) {
+  (lesson, movie) = film(sample.script(12), sample.capacity, speed)
+  board = storyboard.stage(sample.script(12), sample.capacity)
+  pages = transcript(board, questions.pose(board, 3))
+  expect lesson.cues.size == pages.size
+
+  var begin = 0
+  for index, cue in lesson.cues {
+    for time in [begin, cue.span.end() - 1] {
+      expect picture.words_on(movie.at(time)).join(" ") == pages[index]
+    }
+
+    begin = cue.span.end()
+  }
+}
+
+test "one bar fills as the lesson goes on, and another empties while a question waits" {
+  (lesson, movie) = film(script.parse("start 1 2 insert 3"), 2)
+  question = lesson.cues[3].span
+  expect bar_widths(movie, question.begin)[0] == 1280.0
+  expect bar_widths(movie, question.begin + question.length / 4)[0] == 960.0
+  expect bar_widths(movie, question.end()).size == 1
+  expect bar_widths(movie, 0) == [0.0] and bar_widths(movie, lesson.length()) == [1280.0]
+}
+
+fn bar_widths(movie: Movie, time: Int) -> List<F64> {
+  bars = movie.at(time).filter(mark => mark.shape == :rect and mark.to.y - mark.from.y < 10.0)
+  bars.map(bar => bar.to.x - bar.from.x)
+}
+
+test "the longest keys are still in plain view, and so are the words about them" {
+  keys = List.filled_by(7, index => Int.min_value() + index).map(key => "{key}").join(" ")
+  (lesson, movie) = film(script.parse("insert {keys} search {keys} delete {keys}"), 2)
+  for cue in lesson.cues {
+    time = cue.span.end() - 1
+    expect Picture.of(movie, time).root.shown() == outline(cue.scene.figure)
+    expect picture.words_on(movie.at(time)).join(" ").ends_with(cue.text)
+  }
+}
