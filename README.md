@@ -24,9 +24,9 @@ Commas and line breaks are optional, and `#` begins a comment. The exit code is 
 the list, 2 for a bad option or an unreadable file, and 3 if the output can't be written.
 
 A gold key is the one to watch. A red node needs repair, a green one is helping or has just been
-repaired, and blue marks the path of a search. The whole tree is scaled to fit a 16:9 slide, so it
-reads best with up to about 40 keys. The file grows with the square of the lesson: 45 operations
-make 0.3 MB, and 1,500 make about 70 MB in a second or two.
+repaired, and blue marks the path of a search, or a branch that changes parents. The whole tree is
+scaled to fit a 16:9 slide, so it reads best with up to about 40 keys. The file grows with the
+square of the lesson: 45 operations make 0.3 MB, and 1,500 make about 70 MB in a second or two.
 
 ## What's proved
 For every capacity and every list of operations:

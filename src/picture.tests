@@ -4,11 +4,18 @@ import ./player { Mark, Movie }
 
 pub type Part = key(Int) | gap | branch(DrawnNode)
 
-pub data DrawnNode { box: Mark, parts: List<Part> }  // The parts are from left to right.
+pub type Color = gray | blue | green | red | gold | white
+
+pub data DrawnNode {
+  box: Mark,
+  color: Color,
+  parts: List<Part>,  // From left to right.
+}
 
 pub data Picture {
   root: DrawnNode,
   loose_keys: List<Int>,  // These aren't in any node.
+  gold_keys: List<Int>,
 }
 
 pub fn DrawnNode.keys(self) -> List<Int> {
@@ -17,6 +24,15 @@ pub fn DrawnNode.keys(self) -> List<Int> {
 
 pub fn DrawnNode.children(self) -> List<DrawnNode> {
   @parts.filter_map(part => if part is :branch(child) { child } else { none })
+}
+
+// This node and all below it, each before its children.
+pub fn DrawnNode.nodes(self) -> List<DrawnNode> {
+  [self] + @children().flat_map(child => child.nodes())
+}
+
+pub fn Picture.painted(self, color: Color) -> List<DrawnNode> {
+  @root.nodes().filter(node => node.color == color)
 }
 
 // Writes a tree as, for example, "((1 _ 3) 2 4 (5))".
@@ -63,6 +79,24 @@ fn channels(color: Str) -> List<Int> {
   List.filled_by(3, index => {
     Int(color[1 + 2 * index..3 + 2 * index].parse_digits(16) else panic("{color} isn't a color"))
   })
+}
+
+// The name that a person would give a color, whatever its exact shade.
+fn name_of(color: Str) -> Color {
+  [red, green, blue] = channels(color) else panic("a color has three channels")
+  strongest = max(red, max(green, blue))
+  weakest = min(red, min(green, blue))
+  if weakest > 245 { return :white }
+  if strongest - weakest < 40 { return :gray }
+  if blue == strongest { return :blue }
+  if green == strongest { return :green }
+  if green - blue > (red - blue) / 2 { :gold } else { :red }
+}
+
+// A shape's outline has to agree with its inside.
+fn color_of(mark: Mark) -> Color {
+  expect name_of(mark.pen.stroke) == name_of(mark.pen.fill)
+  name_of(mark.pen.fill)
 }
 
 // Text has to be on the slide, in front of all that it touches, and to stand out from what's
@@ -120,10 +154,15 @@ fn Pieces.take_node(edit self, box: Mark, cell_width: F64) -> DrawnNode {
   for edge in edges {
     below = @boxes.find_where(other => stands_on(edge, other)) else panic("an edge leads nowhere")
     child = @boxes.remove(below)
+    expect color_of(edge) == color_of(child)
     parts.push((edge.to.x, :branch(@take_node(child, cell_width))))
   }
 
-  DrawnNode { box, parts: parts.sorted_by(part => part.0).map(part => part.1) }
+  DrawnNode {
+    box,
+    color: color_of(box),
+    parts: parts.sorted_by(part => part.0).map(part => part.1),
+  }
 }
 
 pub fn Picture.of(movie: Movie, time: Int) -> Picture {
@@ -140,15 +179,35 @@ pub fn Picture.of(movie: Movie, time: Int) -> Picture {
   cell_width =
     sample.map(tile => tile.to.x - tile.from.x + 4.0 * tile.pen.scale) else (box.to.x - box.from.x)
 
+  expect pieces.tiles.all(tile => color_of(tile.mark) is :white | :gold)
+  gold_keys = pieces.tiles.filter(tile => color_of(tile.mark) == :gold).map(tile => tile.key)
+
   root = pieces.take_node(box, cell_width)
   expect pieces.boxes == [] and pieces.edges == []
-  Picture { root, loose_keys: pieces.tiles.map(tile => tile.key) }
+  Picture { root, loose_keys: pieces.tiles.map(tile => tile.key), gold_keys }
 }
 
 // This holds even while things move.
 pub fn is_every_edge_on_a_node(marks: [Mark]) -> Bool {
   edges = marks.filter(mark => mark.shape == :line)
   edges.all(edge => marks.any(box => box.shape == :rect and stands_on(edge, box)))
+}
+
+pub fn color_of_key(marks: [Mark], key: Int) -> Color {
+  label = marks.find_where(mark => mark.shape == :key(key)) else panic("{key} isn't showing")
+  color_of(marks[label - 1])
+}
+
+// The one arrow has to touch the top of the node. For each key there, this gives -1 if it's to the
+// arrow's left, 0 if it's under it, and 1 if it's to its right.
+pub fn sides_of_arrow(marks: [Mark], node: DrawnNode) -> List<Int> {
+  [arrow] = marks.filter(mark => mark.shape == :arrow) else panic("there isn't just one arrow")
+  tip = arrow.from
+  expect is_near(tip.y, node.box.from.y) and node.box.from.x < tip.x < node.box.to.x
+  labels = marks.filter(mark => mark.shape is :key(_) and encloses(node.box, mark))
+  labels.map(label => middle_x(label)).sorted_by(x => x).map(x => {
+    if is_near(x, tip.x) { 0 } else if x < tip.x { -1 } else { 1 }
+  })
 }
 
 // All the text but the keys, from the top of the slide down.

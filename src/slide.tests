@@ -1,6 +1,6 @@
 import ./btree { Capacity }
 import ./figure { Figure }
-import ./picture { Picture }
+import ./picture { DrawnNode, Picture }
 import ./player { DrawnKey, Movie }
 import ./questions
 import ./samples { Sample }
@@ -249,5 +249,134 @@ test "the longest keys are still in plain view, and so are the words about them"
     time = cue.span.end() - 1
     expect Picture.of(movie, time).root.shown() == outline(cue.scene.figure)
     expect picture.words_on(movie.at(time)).join(" ").ends_with(cue.text)
+  }
+}
+
+// Lists what isn't gray or white, as in "blue [2], red [3, 4, 5], gold 5".
+fn highlights(seen: Picture) -> Text {
+  nodes = seen.root.nodes().filter(node => node.color != :gray)
+  (
+    nodes.map(node => "{node.color.name} {node.keys()}") + seen.gold_keys.map(key => "gold {key}")
+  ).join(", ")
+}
+
+fn highlights_in(text: Str) -> List<Text> {
+  (lesson, movie) = film(script.parse(text), 2)
+  lesson.cues[1..].map(cue => highlights(Picture.of(movie, cue.span.end() - 1)))
+}
+
+test "the colors of an insertion that splits twice" {
+  expect highlights_in("start 1 2 3 4 5 6 insert 7") == [
+    "blue [2, 4], gold 7",
+    "blue [2, 4], blue [5, 6], gold 7",
+    "red [5, 6, 7], gold 7",
+    "red [5, 6, 7]",  // The question gives nothing away.
+    "red [5, 7], gold 6",
+    "red [2, 4, 6], green [5], green [7], gold 6",
+    "red [2, 6], gold 4",
+    "blue [4], green [2], green [6], gold 4",
+    "blue [4], green [2], green [6], gold 6",  // The answer names 6.
+  ]
+}
+
+test "the colors of a deletion that merges and then borrows a branch" {
+  expect highlights_in("start 1 2 3 4 5 6 7 8 9 delete 2") == [
+    "blue [4]",
+    "blue [4], blue [2], gold 2",
+    "blue [4], blue [2], blue [1], gold 2",
+    "blue [4], blue [], blue [1], gold 1",
+    "red [], gold 1",
+    "red []",
+    "red [], green [3]",
+    "red [1], green [3], gold 1",
+    "red [], green [1, 3], gold 1",
+    "red [], green [6, 8]",
+    "red [4], green [6, 8], gold 4",
+    "green [4], green [8], gold 6",
+    "green [4], blue [5], green [8], gold 6",
+    "green [4], blue [5], green [8], gold 1",
+  ]
+}
+
+// The nodes that a search for the key would look in, if it began here.
+fn search_path(node: DrawnNode, key: Int) -> List<DrawnNode> {
+  if node.keys().has(key) or node.children().is_empty() { return [node] }
+  [node] + search_path(node.children()[node.keys().count(other => other < key)], key)
+}
+
+test "blue marks the path of a search, and the arrow points where the key is or would go" (
+  sample: Sample,
+) {
+  operations = sample.script(12).operations
+  (lesson, movie) = film(sample.script(12), sample.capacity)
+  for index, operation in operations {
+    begin = lesson.chapters[index + 1].span.begin
+    cues = lesson.cues.filter(cue => cue.span.begin >= begin)
+    for depth in 0..search_path(Picture.of(movie, begin - 1).root, operation.key).size {
+      time = cues[depth].span.end() - 1
+      seen = Picture.of(movie, time)
+      path = search_path(seen.root, operation.key)
+      expect seen.painted(:blue) == path[..depth + 1]
+      expect seen.painted(:red) == [] and seen.painted(:green) == []
+      expect picture.sides_of_arrow(movie.at(time), path[depth])
+        == path[depth].keys().map(key => (key - operation.key).sign())
+    }
+  }
+}
+
+fn needs_repair(node: DrawnNode, is_root: Bool, capacity: Int) -> Bool {
+  fewest = if not is_root { capacity / 2 } else { min(node.children().size, 1) }
+  not (fewest <= node.keys().size <= capacity)
+}
+
+// Whether a repair or a replacement is under way, so that a node has a hole in it.
+fn has_hole(node: Figure) -> Bool {
+  node.cells.has(none)
+    or node.branches.any(branch => branch.map(child => has_hole(child)) else true)
+}
+
+test "a node is red if it needs repair, and green only during a repair" (sample: Sample) {
+  (lesson, movie) = film(sample.script(12), sample.capacity)
+  var had_red = false, had_green = false
+  for cue in lesson.cues {
+    if lesson.chapters.any(chapter => chapter.span.begin == cue.span.begin) { had_green = false }
+    seen = Picture.of(movie, cue.span.end() - 1)
+    red = seen.painted(:red)
+    has_green = seen.painted(:green) != []
+    if has_hole(cue.scene.figure) {
+      expect red.size <= if had_red { 1 } else { 0 }
+    } else {
+      expect red
+        == seen.root.nodes().filter(node => needs_repair(node, node == seen.root, sample.capacity))
+    }
+
+    expect had_red or had_green or not has_green
+    had_red = red != []
+    had_green = has_green
+  }
+}
+
+// Each key that's in a node, with the height on the slide of that node.
+fn rows_of(seen: Picture) -> Map<Int, F64> {
+  Map.of_pairs(seen.root.nodes().flat_map(node => node.keys().map(key => (key, node.box.from.y))))
+}
+
+test "one key at most is gold, and a key is gold all the way from one row to another" (
+  sample: Sample,
+) {
+  (lesson, movie) = film(sample.script(12), sample.capacity)
+  var earlier = rows_of(Picture.of(movie, 0))
+  for cue in lesson.cues {
+    seen = Picture.of(movie, cue.span.end() - 1)
+    expect seen.gold_keys.size <= 1 and seen.loose_keys.all(key => seen.gold_keys == [key])
+
+    rows = rows_of(seen)
+    for key, row in rows {
+      if earlier.get(key) == row { continue }
+      expect seen.gold_keys == [key]
+      expect picture.color_of_key(movie.at(cue.span.begin), key) == :gold
+    }
+
+    earlier = rows
   }
 }
