@@ -1,5 +1,7 @@
 // These tests run the real main on a simulated machine.
-import server/scenarios { CommandResult, read_file, run_command }
+import server/scenarios { CommandResult, read_file, run_command, write_file }
+import ./picture
+import ./player { Movie }
 
 fn with_tool(scene: fn()) {
   scenarios.run(main, autostart: false, files: [("in", "insert 1 2\n")], scene)
@@ -54,5 +56,52 @@ test "a capacity is required, and numbers are checked" with scenarios {
     for options in ["", "-c 1", "-c x", "-c 3 --speed 0", "-c 3 --pause 0", "-c 3 --questions -1"] {
       expect run_command("in {options}").exit_code == 2
     }
+  })
+}
+
+test "a list that isn't text is a mistake" with scenarios {
+  with_tool(() => {
+    write_file("in", [u8(0xff)])
+    expect run_command("-c 3 in") == CommandResult {
+      exit_code: 1,
+      stderr: "rebalance: the list of operations isn't UTF-8 text\n",
+    }
+  })
+}
+
+fn words_at(options: Str, time: Int) -> Text {
+  svg = run_command("-c 2 {options}", input: "start 1 2 insert 3").stdout
+  picture.words_on(Movie.read(svg).at(time)).join(" ")
+}
+
+fn expect_question_between(options: Str, begin: Int, end: Int) {
+  times = [begin - 1, begin, end - 1, end]
+  expect times.map(time => words_at(options, time).contains("QUESTION 1"))
+    == [false, true, true, false]
+}
+
+test "--speed scales the scenes, and --pause alone sets a question's wait" with scenarios {
+  with_tool(() => {
+    // Three scenes come before the question. Each takes 1.5 s, and 30 ms for each letter.
+    lead_up = 3 * 1500 + 30 * (28 + 53 + 46)
+    expect_question_between("", lead_up, lead_up + 12_000)
+    expect_question_between("--pause 5", lead_up, lead_up + 5000)
+    expect_question_between("--speed 200", lead_up / 2, lead_up / 2 + 12_000)
+    expect_question_between("--speed 10 --pause 1", lead_up * 10, lead_up * 10 + 1000)
+    expect_question_between("--speed 1000 --pause 3600", lead_up / 10, lead_up / 10 + 3_600_000)
+    for options in ["--speed 9", "--speed 1001", "--pause 3601"] {
+      expect run_command("-c 2 in {options}").exit_code == 2
+    }
+  })
+}
+
+test "--questions and --capacity reach the slide" with scenarios {
+  with_tool(() => {
+    lesson = "insert 1 2 3 4 5 6 7 8 9 10 11"  // With capacity 2, five of these split.
+    expect run_command("-c 2", input: lesson).stdout.count("PAUSE AND PREDICT") == 3
+    expect run_command("-c 2 --questions 4", input: lesson).stdout.count("PAUSE AND PREDICT") == 4
+
+    movie = Movie.read(run_command("-c 5", input: lesson).stdout)
+    expect picture.Picture.of(movie, 3_600_000).root.shown() == "((1 2) 3 (4 5) 6 (7 8 9 10 11))"
   })
 }
