@@ -26,23 +26,36 @@ Options is cli.Cli {
 
 type Failure = bad_script(Text) | out_is_input | read_failed(Text) | write_failed(Text)
 
-fn read_script(file: cli.File?) -> script.Script {
-  bytes = io.reader_or_stdin(file?.path()).read_all() catch e { fail Failure.read_failed("{e}") }
-  text = bytes.utf8() else fail Failure.bad_script("the list of operations isn't UTF-8 text")
+// The list of operations, and the file that holds it, unless it was piped in.
+data Input { bytes: List<u8>, source: io.Stat? }
+
+fn read_input(file: cli.File?) -> Input {
+  if file is some(named) {
+    return Input { bytes: io.reader(named.path()).read_all(), source: io.stat(named.path()) }
+  }
+
+  redirected = io.open_stdin() else return Input { bytes: io.read_stdin(), source: none }
+  Input { bytes: redirected.read_all(), source: redirected.stat() }
+}
+
+fn Input.is_from(self, path: Path) -> Bool {
+  @source is some(source) and io.stat(path) is some(other) and source.is_same_file(other)
+}
+
+fn Input.parse(self) -> script.Script {
+  text = @bytes.utf8() else fail Failure.bad_script("the list of operations isn't UTF-8 text")
   script.parse(text) catch mistake { fail Failure.bad_script(mistake.message()) }
 }
 
 fn run(options: Options) {
-  board = storyboard.stage(read_script(options.file), options.capacity)
+  input = read_input(options.file) catch e { fail Failure.read_failed("{e}") }
+  board = storyboard.stage(input.parse(), options.capacity)
   quiz = questions.pose(board, options.questions)
   lesson = timeline.schedule(board, quiz, options.speed, options.pause)
   svg = slide.draw(board, lesson)
 
   {
-    if options.file is some(file) and options.out is some(out) {
-      if io.is_same_file(file.path(), out.path()) { fail Failure.out_is_input }
-    }
-
+    if options.out is some(out) and input.is_from(out.path()) { fail Failure.out_is_input }
     io.save_or_print(options.out?.path(), add => add(svg))
     if options.out is not none { io.write_stdout(sheet.write(board, lesson)) }
   } catch io.Error(e) {

@@ -14,6 +14,18 @@ echo 'start 10 20 30 40 50 60, insert 70, search 50, delete 10 40' > lesson.txt
 test "$(count_keys lesson.svg)" = 7
 grep -qF '1. 60 moved up. 2 nodes split, and the tree got taller.' handout.txt
 "$PROGRAM" --capacity 2 < lesson.txt | cmp - lesson.svg
+cat lesson.txt | "$PROGRAM" --capacity 2 | cmp - lesson.svg
+
+# The list is never overwritten, whether it's named, linked to or redirected.
+cp lesson.txt kept.txt
+ln -s lesson.txt link.txt
+for arguments in 'lesson.txt -o link.txt' '-o lesson.txt' '-o link.txt'; do
+  code=0
+  "$PROGRAM" -c 2 $arguments < lesson.txt 2> error.txt || code=$?
+  test "$code" = 2
+  grep -q 'would overwrite' error.txt
+  cmp lesson.txt kept.txt
+done
 
 # An empty list, and the most extreme numbers.
 "$PROGRAM" -c 2 < /dev/null > empty.svg
