@@ -6,9 +6,9 @@ The spec is a short brief. These are the readings that were chosen, for the owne
   capacity 2 is a 2-3 tree. A node other than the root is short below half of that, rounded down.
 - **Does a full node split on the way down, or once it overflows?** Once it overflows, since that
   works for every capacity, and shows the class why the split is needed.
-- **What is "as little as it can"?** It's judged a scene at a time, from the leaves up. The leaves
-  that a scene doesn't change move the least total distance that makes room. A node above them then
-  moves only as far as it must to stay over the middle of its children.
+- **What is "as little as it can"?** It's judged a scene at a time, from the leaves up. The keys
+  in the leaves that a scene doesn't change move the least total distance that makes room. A node
+  above them then moves only as far as it must to stay over the middle third of its children.
 
 ## Rules that must always hold
 1. After every operation the keys are in order, and they're the ones that were inserted and not
