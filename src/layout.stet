@@ -135,9 +135,35 @@ fn Stage.place(
   layout.places[node.id] = place
 }
 
+// Whether a node that's put at `left` would be within its children, from the first to the last.
+spec fn is_within(first: Place, last: Place, width: Int, left: Int) -> Bool {
+  first.left <= left and left + width <= last.left + last.width
+}
+
+// Whether its center would be in the middle third between theirs, with `margin` to spare.
+spec fn is_over_middle(first: Place, last: Place, width: Int, left: Int, margin: Int) -> Bool {
+  low = first.left + first.width / 2
+  high = last.left + last.width / 2
+  center = left + width / 2
+  2 * low + high <= 3 * (center - margin) and 3 * (center + margin) <= low + 2 * high
+}
+
 // A node whose shape has changed is centered between its first and last child. Any other stays
 // where it was, as long as its center is in the middle third of that span.
 fn left_over(first: Place, last: Place, node: Place, before: read Place?) -> Int {
+  claim is_within(first, last, node.width, result)
+
+  // The margins of one unit allow for rounding.
+  claim every other: Int {
+    if is_within(first, last, node.width, other)
+        and is_over_middle(first, last, node.width, other, 1) {
+      is_over_middle(first, last, node.width, result, -1)
+        and if before is some(place) and place.children == node.children {
+          (result - place.left).abs() <= (other - place.left).abs()
+        }
+    }
+  }
+
   var left = (first.center() + last.center() - node.width).floor_div(2)
   if before is some(place) and place.children == node.children {
     leeway = (last.center() - first.center()) / 6
