@@ -91,6 +91,45 @@ pub proof fn leaves_are_level(tree: Tree, one: Int, other: Int) {
   leaf_is_at_height(tree.root, other)
 }
 
+// Whether a neighbor of this child would still be half full with one key less.
+spec fn has_lender(parent: Node, index: Int, capacity: Int) -> Bool {
+  any other, child in parent.children {
+    (other == index - 1 or other == index + 1) and child.keys.size - 1 >= capacity / 2
+  }
+}
+
+// A short child borrows whenever a neighbor can spare a key, and merges only otherwise. Either way
+// it prefers its left neighbor.
+spec fn repair_due(parent: Node, index: Int, capacity: Int) -> Repair {
+  if not has_lender(parent, index, capacity) {
+    return :merge(if index > 0 { :left } else { :right })
+  }
+
+  is_left_able =
+    0 < index <= parent.children.size and parent.children[index - 1].keys.size > capacity / 2
+  :borrow(if is_left_able { :left } else { :right })
+}
+
+// The repairs that deleting a key calls for, from the leaf up, going by the tree before it's
+// deleted.
+spec fn repairs_due(node: Node, key: Int, capacity: Int) -> [Repair] {
+  index = node.keys.find_where(stored => stored >= key) else node.keys.size
+  if index >= node.children.size { return [] }
+
+  // If the key is here, it's the predecessor that leaves the child.
+  child = node.children[index]
+  taken = if node.keys.get(index) == key { in_order(child).last() else key } else { key }
+  below = repairs_due(child, taken, capacity)
+  is_short = loses_key(child, taken, below) and child.keys.size - 1 < capacity / 2
+  if is_short { below + [repair_due(node, index, capacity)] } else { below }
+}
+
+// A leaf loses a key if it held the deleted one, and any other node if two of its children merge.
+spec fn loses_key(node: Node, key: Int, repairs: [Repair]) -> Bool {
+  if node.children.size == 0 { return node.keys.has(key) }
+  repairs.size == height(node) and repairs.last() is some(:merge(_))
+}
+
 pub fn Tree.new(capacity: Capacity) -> Tree {
   claim result.capacity == capacity and in_order(result.root) == []
 
@@ -120,6 +159,7 @@ pub fn Tree.insert(edit self, key: Int) -> List<Repair> {
 // Does nothing if the key isn't stored. A key above the leaves is replaced by its predecessor.
 pub fn Tree.delete(edit self, key: Int) -> List<Repair> {
   claim in_order(@root) == without_key(in_order(old @root), key) and @capacity == old @capacity
+  claim result == repairs_due(old @root, key, @capacity)
 
   repairs = @root.delete(key, @capacity)
   if @root.keys.is_empty() and not @root.is_leaf() { @root = @root.children.remove(0) }
@@ -183,6 +223,8 @@ fn Node.delete(edit self, key: Int, capacity: Capacity) -> List<Repair> {
   claim is_filled_below(self, capacity)
   claim old @keys.size - 1 <= @keys.size <= old @keys.size
   claim in_order(self) == without_key(in_order(old self), key)
+  claim result == repairs_due(old self, key, capacity) and result.size <= height(self)
+  claim (@keys.size < old @keys.size) == loses_key(old self, key, result)
 
   slot = @slot_for(key)
   proof deletes_at_slot(self, key, slot)
@@ -214,13 +256,6 @@ fn Node.largest_key(self) -> Int {
 
 fn Node.can_spare(self, capacity: Capacity) -> Bool { @keys.size > min_keys(capacity) }
 
-// Whether a neighbor of this child would still be half full with one key less.
-spec fn has_lender(parent: Node, index: Int, capacity: Int) -> Bool {
-  any other, child in parent.children {
-    (other == index - 1 or other == index + 1) and child.keys.size - 1 >= capacity / 2
-  }
-}
-
 // Repairs a child that's one key short. Borrowing comes to the same as joining the two nodes and
 // dividing them again one key further along.
 fn Node.refill_child(edit self, index: Size, capacity: Capacity) -> Repair {
@@ -235,6 +270,7 @@ fn Node.refill_child(edit self, index: Size, capacity: Capacity) -> Repair {
   // It borrows whenever a neighbor can spare a key, and merges only otherwise.
   claim (result is :borrow(_)) == has_lender(old self, index, capacity)
   claim (result is :merge(_)) == not has_lender(old self, index, capacity)
+  claim result == repair_due(old self, index, capacity)
 
   // The parent only loses a key if no neighbor could have helped.
   claim @keys.size == old @keys.size - if has_lender(old self, index, capacity) { 0 } else { 1 }
