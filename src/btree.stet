@@ -60,6 +60,8 @@ spec fn height(node: Node) -> Int {
   if node.children.size == 0 { 0 } else { 1 + height(node.children[0]) }
 }
 
+spec fn node_count(node: Node) -> Int { 1 + node.children.sum(child => node_count(child)) }
+
 spec fn is_balanced(node: Node) -> Bool {
   (node.children.size == 0 or node.children.size == node.keys.size + 1)
     and every child in node.children { is_balanced(child) and height(child) == height(node) - 1 }
@@ -130,6 +132,8 @@ spec fn loses_key(node: Node, key: Int, repairs: [Repair]) -> Bool {
   repairs.size == height(node) and repairs.last() is some(:merge(_))
 }
 
+spec fn merge_count(repairs: [Repair]) -> Int { repairs.count(repair => repair is :merge(_)) }
+
 pub fn Tree.new(capacity: Capacity) -> Tree {
   claim result.capacity == capacity and in_order(result.root) == []
 
@@ -146,6 +150,11 @@ pub fn Tree.locate(self, key: Int) -> Location {
 pub fn Tree.insert(edit self, key: Int) -> List<Repair> {
   claim in_order(@root) == with_key(in_order(old @root), key) and @capacity == old @capacity
 
+  // Every split that's reported makes a node, and the only other that's made is a new root.
+  claim every repair in result { repair == :split }
+  claim 0 <= height(@root) - height(old @root) <= 1
+  claim node_count(@root) - node_count(old @root) == result.size + height(@root) - height(old @root)
+
   var repairs = @root.insert(key, @capacity)
   if @root.keys.size > @capacity {
     @root = Node { children: [replace(edit @root, Node {})] }
@@ -160,6 +169,11 @@ pub fn Tree.insert(edit self, key: Int) -> List<Repair> {
 pub fn Tree.delete(edit self, key: Int) -> List<Repair> {
   claim in_order(@root) == without_key(in_order(old @root), key) and @capacity == old @capacity
   claim result == repairs_due(old @root, key, @capacity)
+
+  // No node is lost except by one of those merges, or as an emptied root.
+  claim 0 <= height(old @root) - height(@root) <= 1
+  claim node_count(old @root) - node_count(@root)
+    == merge_count(result) + height(old @root) - height(@root)
 
   repairs = @root.delete(key, @capacity)
   if @root.keys.is_empty() and not @root.is_leaf() { @root = @root.children.remove(0) }
@@ -195,6 +209,8 @@ fn Node.insert(edit self, key: Int, capacity: Capacity) -> List<Repair> {
   claim is_filled_below(self, capacity)
   claim old @keys.size <= @keys.size <= old @keys.size + 1
   claim in_order(self) == with_key(in_order(old self), key)
+  claim every repair in result { repair == :split }
+  claim node_count(self) == node_count(old self) + result.size
 
   slot = @slot_for(key)
   proof inserts_at_slot(self, key, slot)
@@ -225,6 +241,7 @@ fn Node.delete(edit self, key: Int, capacity: Capacity) -> List<Repair> {
   claim in_order(self) == without_key(in_order(old self), key)
   claim result == repairs_due(old self, key, capacity) and result.size <= height(self)
   claim (@keys.size < old @keys.size) == loses_key(old self, key, result)
+  claim node_count(self) == node_count(old self) - merge_count(result)
 
   slot = @slot_for(key)
   proof deletes_at_slot(self, key, slot)
@@ -271,6 +288,7 @@ fn Node.refill_child(edit self, index: Size, capacity: Capacity) -> Repair {
   claim (result is :borrow(_)) == has_lender(old self, index, capacity)
   claim (result is :merge(_)) == not has_lender(old self, index, capacity)
   claim result == repair_due(old self, index, capacity)
+  claim node_count(self) == node_count(old self) - merge_count([result])
 
   // The parent only loses a key if no neighbor could have helped.
   claim @keys.size == old @keys.size - if has_lender(old self, index, capacity) { 0 } else { 1 }
@@ -307,6 +325,7 @@ fn Node.join_children(edit self, index: Size) {
   claim every other in index + 1..@children.size { @children[other] == old @children[other + 1] }
   claim in_order(self) == in_order(old self)
   claim is_balanced(self) and height(self) == height(old self)
+  claim node_count(self) == node_count(old self) - 1
 
   separator = @keys.remove(index)
   sibling = @children.remove(index + 1)
@@ -330,6 +349,7 @@ fn Node.split_child(edit self, index: Size, kept: Size) {
   claim every other in index + 2..@children.size { @children[other] == old @children[other - 1] }
   claim in_order(self) == in_order(old self)
   claim is_balanced(self) and height(self) == height(old self)
+  claim node_count(self) == node_count(old self) + 1
 
   edit child = @children[index]
   var sibling = Node { keys: child.keys.split_off(kept + 1) }
