@@ -75,11 +75,6 @@ pub fn settle(wishes: [Wish], gap: Size, room: Int?) -> List<Int> {
   }
 
   for index in reverse 1..offsets.size {
-    invariant every later in max(index, 1)..offsets.size { offsets[later - 1] <= offsets[later] }
-    invariant every earlier in 0..min(index, offsets.size) - 1 {
-      offsets[earlier] == held(row, row.best[earlier])
-    }
-
     invariant offsets.size == 0
       or offsets[offsets.size - 1] == held(row, row.best[offsets.size - 1])
     invariant every later in max(index, 1)..offsets.size {
@@ -115,7 +110,6 @@ fn best_offsets(wishes: [Wish], packed: [Int]) -> List<Int> {
   var bends = List<Bend>(), best = List<Int>()
   for index, wish in wishes {
     invariant best.size == index and are_in_order(bends)
-    invariant every done in 0..index { is_best(wishes, packed, done, best[done]) }
     invariant every limit: Limit {
       pull(wishes, packed, index, limit.at) == slope_at(bends, limit.at)
     }

@@ -70,11 +70,7 @@ proof fn falls_by_pull(row: Row, count: Int, limit: Int) {
   claim cost_up_to(row, count, limit) - cost_up_to(row, count, limit + 1)
     == pull(row.wishes, row.packed, count, limit)
 
-  if count > 0 {
-    falls_by_pull(row, count - 1, limit)
-    gains_below_best(row, count - 1, Limit { at: limit })
-    one_step(row.wishes[count - 1], row.packed[count - 1] + limit)
-  }
+  if count > 0 { falls_by_pull(row, count - 1, limit) }
 }
 
 // Putting the last thing at any offset up to the limit costs at least as much.
@@ -105,13 +101,6 @@ spec fn offsets_fit(row: Row, lefts: [Int]) -> Bool {
     }
 }
 
-proof fn clears_left_wall(row: Row, lefts: [Int], index: Int) {
-  require offsets_fit(row, lefts), 0 <= index < lefts.size
-  claim lefts[0] - row.packed[0] <= lefts[index] - row.packed[index]
-
-  if index > 0 { clears_left_wall(row, lefts, index - 1) }
-}
-
 proof fn none_costs_less(row: Row, lefts: [Int], count: Int, limit: Int) {
   require is_solved(row), offsets_fit(row, lefts), 0 <= count <= lefts.size
   require held(row, limit) == limit, count == 0 or lefts[count - 1] - row.packed[count - 1] <= limit
@@ -119,7 +108,6 @@ proof fn none_costs_less(row: Row, lefts: [Int], count: Int, limit: Int) {
 
   if count > 0 {
     offset = lefts[count - 1] - row.packed[count - 1]
-    clears_left_wall(row, lefts, count - 1)
     none_costs_less(row, lefts, count - 1, offset)
     best_is_cheapest(row, count - 1, offset, limit)
   }
