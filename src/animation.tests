@@ -35,3 +35,18 @@ test "a key that's deleted and inserted again is still one element" {
   expect svg.count(">7</text>") == 1
   expect svg.contains("values='1;0' begin='2000ms'") and svg.contains("values='0;1' begin='4000ms'")
 }
+
+test "a deleted key sinks as it fades, and moves to its next place before it's seen again" {
+  svg = animate([key_at(10, 300), Frame(), key_at(50, 358)])
+  expect svg.contains("values='10 300;10 358' begin='2000ms' dur='500ms'")
+  expect svg.contains("values='10 358;50 358' begin='3999ms' dur='1ms'")
+}
+
+test "the rest only move while a key that changes rows is in its lane" {
+  var before = key_at(10, 300), after = key_at(90, 180)
+  before[:key(8)] = Pose { ..before[:key(7)], at: Point { x: 50, y: 300 } }
+  after[:key(8)] = before[:key(7)]
+  svg = animate([before, after])
+  expect svg.contains("keyTimes='0;.25;.7;1'")
+  expect svg.contains("values='50 300;10 300' begin='2250ms' dur='450ms'")
+}

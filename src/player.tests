@@ -87,7 +87,10 @@ pub fn Movie.read(svg: Str) -> Movie {
   }
 
   expect open.size == 1 and open[0].children.size == 1
-  Movie { root: open[0].children[0] }
+  root = open[0].children[0]
+  expect root.attributes.get("xmlns") == "http://www.w3.org/2000/svg"
+  expect root.attributes.get("viewBox") == "0 0 1280 720"
+  Movie { root }
 }
 
 // This leaves out easing, so things take the right path but at an even pace.
@@ -290,7 +293,8 @@ pub fn DrawnKey.spot(self, time: Int) -> Spot {
 
 test "the player moves, stretches, fades and repaints as SMIL does" {
   movie = Movie.read("""
-    <svg><g transform='translate(100 0) scale(2)'><g transform='translate(0 0)' fill='#111111'>
+    <svg xmlns='http://www.w3.org/2000/svg' viewBox='0 0 1280 720'>
+    <g transform='translate(100 0) scale(2)'><g transform='translate(0 0)' fill='#111111'>
     <rect width='10' height='5'>
     <animate attributeName='width' values='10;30' begin='0ms' dur='100ms'/>
     </rect>

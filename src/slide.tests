@@ -147,11 +147,29 @@ test "in the SVG every scene is a picture of its tree, with every key in plain v
   }
 }
 
+// So what's known about least movement in the layout holds on the slide too.
+test "in the SVG each node is where the layout put it, given the scene before" (sample: Sample) {
+  (lesson, movie) = film(sample.script(12), sample.capacity)
+  stage = View.fit(lesson.cues.map(cue => cue.scene)).stage
+  var layout = Layout {}
+  for cue in lesson.cues {
+    layout = stage.arrange(cue.scene.figure, layout)
+    lefts = Picture.of(movie, cue.span.end() - 1).root
+      .nodes()
+      .map(node => { ((node.box.from.x - 40.0) / node.box.pen.scale).round() })
+
+    expect lefts.sorted_by(left => left)
+      == layout.places.map((_, place) => F64(place.left)).sorted_by(left => left)
+  }
+}
+
 test "the SVG is still before it plays and after it ends" (sample: Sample) {
   (lesson, movie) = film(sample.script(12), sample.capacity)
   expect Picture.of(movie, -1).root.shown() == outline(lesson.cues[0].scene.figure)
   expect movie.at(-1) == movie.at(0)
   expect Picture.of(movie, lesson.length()) == Picture.of(movie, lesson.length() - 1)
+  expect picture.words_on(movie.at(lesson.length()))
+    == picture.words_on(movie.at(lesson.length() - 1))
   expect movie.at(3 * lesson.length()) == movie.at(lesson.length())
 }
 
