@@ -1,4 +1,5 @@
 import ./questions
+import ./samples { Sample }
 import ./script
 
 fn sheet_for(text: Str) -> Text {
@@ -37,3 +38,43 @@ test "the sheet has each question with its tree and time, and then the answers" 
 
 expect sheet_for("insert 1") == "The animation takes 0:08. It has no questions.\n"
 expect clock(3_725_999) == "62:05"
+
+// The nodes at each depth, from left to right. One that's overfull or short has a star.
+fn labels_of(root: Figure, capacity: Int) -> List<Text> {
+  var labels = List<Text>(), row: List<Figure> = [root]
+  while not row.is_empty() {
+    labels.push(
+      row
+        .map(node => {
+          is_sound =
+            node.cells.size <= capacity and (node.id == root.id or node.cells.size >= capacity / 2)
+          "[{node.own_keys().map(key => "{key}").join(" ")}]{if is_sound { "" } else { "*" }}"
+        })
+        .join(" ")
+    )
+    row = row.flat_map(node => node.branches.filter_map(branch => branch?.into_owned()))
+  }
+
+  labels
+}
+
+test "the sheet has the same questions, trees and answers as the animation" (sample: Sample) {
+  board = storyboard.stage(sample.script(30), sample.capacity)
+  quiz = questions.pose(board, 5)
+  lesson = timeline.schedule(board, quiz, 100, 10)
+  pauses = lesson.cues.filter(cue => cue.voice is :question(_))
+
+  var expected = List<Text>()
+  for index, question in quiz {
+    title = board.acts[question.act_index].operation.title()
+    expected.push("{index + 1}. {title} (at {clock(pauses[index].span.begin)})")
+    expected.extend(labels_of(pauses[index].scene.figure, sample.capacity))
+    expected.push(question.prompt)
+  }
+
+  if not quiz.is_empty() { expected.push("Answers") }
+  for index, question in quiz { expected.push("{index + 1}. {question.answer}") }
+
+  (_, body) = write(board, lesson).cut('\n')
+  expect (body else "").words().list().join(" ") == expected.join(" ")
+}

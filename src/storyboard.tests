@@ -82,6 +82,48 @@ test "deleting the root's key brings up its predecessor, and can shrink the tree
   expect last_act(2, "start 1 2 3 delete 2").levels_gained == -1
 }
 
+test "a repair from the left says so" {
+  expect captions_of(2, "start 9 8 7 6 5 4 3 2 1 delete 9")[7..] == [
+    "Its left neighbor has 2 keys and can spare one, so it borrows.",
+    "The key between them, 6, comes down from the parent.",
+    "The neighbor's nearest key, 4, goes up to fill the gap.",
+    "One branch has keys greater than 4, so it changes parents. The repair is done.",
+  ]
+  expect captions_of(2, "start 1 2 3 4 5 delete 3")[3..] == [
+    "Neither neighbor can spare a key, so it merges with the left one.",
+    "The key between them, 2, comes down from the parent.",
+    "The two nodes become one. The parent has enough keys left, so the repair is done.",
+  ]
+}
+
+test "the arrow points at a predecessor, whose leaf may need no repair" {
+  act = last_act(4, "start 1 2 3 4 5 0 delete 3")
+  leaf = act.lead_up[1].figure.child(0)
+  expect act.lead_up[1].focus.pointer == Pointer { node: leaf.id, slot: 2, is_on_key: true }
+  expect act.lead_up.last()?.caption == "2 moves up to fill the gap. The leaf needs no repair."
+}
+
+expect captions_of(4, "start 10 20 30 40 insert 35")[0]
+  == "35 is between 30 and 40, so it belongs here in this leaf."
+
+test "a caption says that a repair is needed, or that the last is done, just when that's so" (
+  sample: Sample,
+) {
+  for act in stage(sample.script(40), sample.capacity).acts {
+    scenes = act.lead_up + act.repair_scenes
+    alarms = scenes.count(
+      scene => ["one key short.", "one key too many."].any(end => scene.caption.ends_with(end))
+    )
+    expect alarms == act.events.size
+    for index, scene in scenes {
+      is_last = index == scenes.size - 1 and not act.events.is_empty()
+      expect scene.caption.ends_with("repair is done.") == (is_last and act.levels_gained == 0)
+      expect scene.caption.ends_with("one level taller.") == (is_last and act.levels_gained == 1)
+      expect scene.caption.ends_with("one level shorter.") == (is_last and act.levels_gained == -1)
+    }
+  }
+}
+
 expect captions_of(4, "start 1 delete 1").last() == "1 is removed. The tree is empty."
 
 // Each key's height above the leaves.
