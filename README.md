@@ -29,24 +29,45 @@ scaled to fit a 16:9 slide, so it reads best with up to about 40 keys. The file 
 square of the lesson: 45 operations make 0.3 MB, and 1,500 make about 70 MB in a second or two.
 
 ## What's proved
-For every capacity and every list of operations:
+Of the tree, for every capacity and every list of operations:
 - The keys are in order. An insertion adds just its key, a deletion removes just its key, and a
   search finds a key exactly when it's stored.
 - All leaves are at the same depth. No node is overfull, and none but the root is short.
-- A short node borrows whenever a neighbor can spare a key, and merges only otherwise.
+- A short node borrows whenever a neighbor can spare a key, and merges only otherwise, at every
+  level of a deletion.
+- The tree gains a node for each split that it reports, and loses one for each merge. The only other
+  node that comes or goes is a root, as the height changes by one.
 - The tree's own code never indexes out of range or overflows.
 
-Two smaller steps are proved as well. The step that spaces out a row leaves no overlap, for the
-widths that it's given. The step that picks questions takes as many as it can of those wanted, and
-passes over no operation that scored higher. Working out those widths and scores is only tested.
+Those proofs stop at the tree. That it's given the operations in the list is only tested.
+
+Three smaller steps are proved as well, each for the numbers that it's given. Working those numbers
+out is only tested, and so is that they never make the step panic.
+- Spacing out a row leaves no overlap and stays on the stage, and no other arrangement has less
+  total movement, by the weights that it's given.
+- A parent is put within the span of its children. If there's room for it over the middle third of
+  that span, it's put there, and one with the same children as before moves no further than that
+  takes. Those two hold to within a unit of rounding.
+- Picking questions takes as many as it can of those wanted, and passes over no operation that
+  scored higher.
 
 ## What's checked on every run
 Each scene holds each stored key exactly once, and each operation's last scene is the proved tree.
 If either failed, the program would stop without writing anything.
 
 ## What's only tested
-- The SVG itself. Tests read the keys back out of it and play them: each stored key shows once, none
-  jumps or rests on another, and at most one changes rows at a time.
-- That unaffected branches move as little as they can. The spacing is compared with a search of
-  every arrangement of small rows, and in generated lessons they only move when they're pushed.
-- Reading the list, and the captions, questions, answers and handout.
+- The SVG itself. Tests play it for generated lessons, and look at what's painted:
+  - The boxes, lines and numbers make that scene's tree, where the layout put it. Each stored key
+    shows once, and nothing covers it when it's at rest.
+  - Nothing jumps, no key rests on another, and at most one changes rows at a time.
+  - The right heading and the right caption, question or answer are showing, and no others.
+  - The colors mean what's said above, and the arrow points where the key is or would go.
+
+  The player is the tests' own, and not a browser. It leaves out easing, and estimates how wide text
+  is. Nothing checks that a moving key stays clear of the others, and one can briefly cross another.
+- That a whole scene moves unaffected branches as little as it can. In generated lessons, no leaves
+  could be nudged so that unaffected keys move less, and a parent stops as soon as it may.
+- That the questions are at the most eventful operations, and their answers are what then happens.
+  Both are worked out again from the trees before and after, in generated lessons.
+- Reading the list, the options, the wording of the captions, the handout, and that `--out` never
+  overwrites the list.
