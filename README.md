@@ -45,9 +45,9 @@ Three smaller steps are proved as well, each for the numbers that it's given. Wo
 out is only tested, and so is that they never make the step panic.
 - Spacing out a row leaves no overlap and stays on the stage, and no other arrangement has less
   total movement, by the weights that it's given.
-- A parent is put within the span of its children. If there's room for it over the middle third of
-  that span, it's put there, and one with the same children as before moves no further than that
-  takes. Those two hold to within a unit of rounding.
+- A parent is put within the span of its children. If there's room for it over the middle third
+  between the centers of the first and last, it's put there, and one with the same children as
+  before moves no further than that takes. Those two hold to within a unit of rounding.
 - Picking questions takes as many as it can of those wanted, and passes over no operation that
   scored higher.
 
@@ -59,7 +59,8 @@ If either failed, the program would stop without writing anything.
 - The SVG itself. Tests play it for generated lessons, and look at what's painted:
   - The boxes, lines and numbers make that scene's tree, where the layout put it. Each stored key
     shows once, and nothing covers it when it's at rest.
-  - Nothing jumps, no key rests on another, and at most one changes rows at a time.
+  - No key jumps or rests on another, and at most one changes rows at a time. An edge stays on the
+    node below it as they move.
   - The right heading and the right caption, question or answer are showing, and no others.
   - The colors mean what's said above, and the arrow points where the key is or would go.
 
