@@ -41,6 +41,13 @@ test "--out saves the SVG, but never over the list of operations" with scenarios
   })
 }
 
+test "--out doesn't overwrite a list that's piped in" with scenarios {
+  with_tool(() => {
+    exit_code = run_command("-c 3 -o in", input: "insert 1 2\n").exit_code
+    expect read_file("in") == "insert 1 2\n" and exit_code == 2
+  })
+}
+
 test "the handout is printed only if the SVG is saved" with scenarios {
   with_tool(() => {
     handout = run_command("-c 2 -o tree.svg", input: "insert 1 2 3").stdout

@@ -16,7 +16,7 @@ grep -qF '1. 60 moved up. 2 nodes split, and the tree got taller.' handout.txt
 "$PROGRAM" --capacity 2 < lesson.txt | cmp - lesson.svg
 cat lesson.txt | "$PROGRAM" --capacity 2 | cmp - lesson.svg
 
-# The list is never overwritten, whether it's named, linked to or redirected.
+# The list is never overwritten, whether it's named, linked to, redirected or piped in.
 cp lesson.txt kept.txt
 ln -s lesson.txt link.txt
 for arguments in 'lesson.txt -o link.txt' '-o lesson.txt' '-o link.txt'; do
@@ -26,6 +26,11 @@ for arguments in 'lesson.txt -o link.txt' '-o lesson.txt' '-o link.txt'; do
   grep -q 'would overwrite' error.txt
   cmp lesson.txt kept.txt
 done
+
+code=0
+cat lesson.txt | "$PROGRAM" -c 2 -o lesson.txt 2> error.txt || code=$?
+cmp lesson.txt kept.txt
+test "$code" = 2
 
 # An empty list, and the most extreme numbers.
 "$PROGRAM" -c 2 < /dev/null > empty.svg
