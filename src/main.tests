@@ -2,6 +2,7 @@
 import server/scenarios { CommandResult, read_file, run_command, write_file }
 import ./picture
 import ./player { Movie }
+import ./script { Operation }
 
 fn with_tool(scene: fn()) {
   scenarios.run(main, autostart: false, files: [("in", "insert 1 2\n")], scene)
@@ -45,6 +46,41 @@ test "--out doesn't overwrite a list that's piped in" with scenarios {
   with_tool(() => {
     exit_code = run_command("-c 3 -o in", input: "insert 1 2\n").exit_code
     expect read_file("in") == "insert 1 2\n" and exit_code == 2
+  })
+}
+
+// What a lecturer's file may have around its operations. It may even have a mistake.
+table Dressing | before: Str              | after: Str {
+  bare         | ""                       | ""
+  commented    | "# Week 3\n\n"           | "# the end\n"
+  from_windows | "\u{feff}START 1, 2\r\n" | "\r\n"
+  unfinished   | ""                       | "insert ???"
+}
+
+test "a file of operations survives --out, whatever the program is given to read" (
+  first: Operation,
+  rest: List<Operation>,
+  dressing: Dressing,
+) with scenarios {
+  lines = ([first] + rest).map(operation => "{operation.verb.name} {operation.key}\n")
+  list = "{dressing.before}{lines.join("")}{dressing.after}"
+  with_tool(() => {
+    write_file("list", list)
+    for (file, piped) in [("list", ""), ("in", ""), ("", list[..]), ("", lines[0][..]), ("", "")] {
+      exit_code = run_command("-c 2 -o list {file}", input: piped).exit_code
+      is_misread = dressing == :unfinished and (file == "list" or piped == list)
+      expect read_file("list") == list and exit_code == if is_misread { 1 } else { 2 }
+    }
+  })
+}
+
+test "--out replaces an earlier SVG, an empty file or some other text" with scenarios {
+  with_tool(() => {
+    for earlier in [run_command("-c 2", input: "insert 9").stdout, "", "# To do\nPlease insert 1"] {
+      write_file("tree.svg", earlier)
+      expect run_command("-c 3 in -o tree.svg").exit_code == 0
+      expect read_file("tree.svg") == run_command("-c 3 in").stdout
+    }
   })
 }
 
