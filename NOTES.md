@@ -36,4 +36,5 @@ The spec is a short brief. These are the readings that were chosen, for the owne
 - A question comes just before the first repair, and its answer just after the last.
 - The animation has no script. It plays once and stays on its last scene, and a viewer that can't
   animate shows the opening.
-- `--out` is refused if it names the list of operations, even one that's redirected with `<`.
+- `--out` is refused if it names the file that's being read, or any file whose first word outside a
+  comment is `start`, `insert`, `delete` or `search`.

@@ -71,4 +71,4 @@ If either failed, the program would stop without writing anything.
 - That the questions are at the most eventful operations, and their answers are what then happens.
   Both are worked out again from the trees before and after, in generated lessons.
 - Reading the list, the options, the wording of the captions, the handout, and that `--out` never
-  overwrites the list.
+  overwrites a list of operations.

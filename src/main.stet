@@ -24,7 +24,7 @@ Options is cli.Cli {
   file as "FILE", capacity as "-c --capacity", out as "-o --out"
 }
 
-type Failure = bad_script(Text) | out_is_input | read_failed(Text) | write_failed(Text)
+type Failure = bad_script(Text) | out_is_list | read_failed(Text) | write_failed(Text)
 
 // The list of operations, and the file that holds it, unless it was piped in.
 data Input { bytes: List<u8>, source: io.Stat? }
@@ -38,8 +38,11 @@ fn read_input(file: cli.File?) -> Input {
   Input { bytes: redirected.read_all(), source: redirected.stat() }
 }
 
-fn Input.is_from(self, path: Path) -> Bool {
-  @source is some(source) and io.stat(path) is some(other) and source.is_same_file(other)
+// A pipe doesn't say which file it's from, so this looks at what the file holds too.
+fn would_overwrite_list(out: Path, input: Input) -> Bool {
+  existing = io.stat(out) else return false
+  if input.source is some(source) and source.is_same_file(existing) { return true }
+  existing.kind == :file and script.looks_like_list(io.read(out).utf8_lossy())
 }
 
 fn Input.parse(self) -> script.Script {
@@ -55,7 +58,10 @@ fn run(options: Options) {
   svg = slide.draw(board, lesson)
 
   {
-    if options.out is some(out) and input.is_from(out.path()) { fail Failure.out_is_input }
+    if options.out is some(out) and would_overwrite_list(out.path(), input) {
+      fail Failure.out_is_list
+    }
+
     io.save_or_print(options.out?.path(), add => add(svg))
     if options.out is not none { io.write_stdout(sheet.write(board, lesson)) }
   } catch io.Error(e) {
@@ -72,7 +78,7 @@ fn main() -> u8 {
   run(options) catch failure {
     return match failure {
       :bad_script(message) => report(1, message)
-      :out_is_input => report(2, "--out would overwrite the list of operations")
+      :out_is_list => report(2, "--out would overwrite the list of operations")
       :read_failed(message) => report(2, message)
       :write_failed(message) => report(3, message)
     }

@@ -41,13 +41,15 @@ type Word { text: Str, line: Int }
 
 const separators = ascii_set(" \t\r,;")
 
+fn words_on(line: Str) -> List<Str> {
+  (code, _) = line.cut('#')
+  code.split_in(separators).filter(part => not part.is_empty())
+}
+
 fn words_of(text: Str) -> List<Word> {
   var words = List<Word>()
   for index, line in text.lines() {
-    (code, _) = line.cut('#')
-    for part in code.split_in(separators) {
-      if not part.is_empty() { words.push(Word { text: part, line: index + 1 }) }
-    }
+    for word in words_on(line) { words.push(Word { text: word, line: index + 1 }) }
   }
 
   words
@@ -69,10 +71,23 @@ fn Word.key(self) -> Int? {
 // A heading says what to do with the keys that follow it.
 type Heading = start | perform(Verb)
 
-fn Word.heading(self) -> Heading {
-  name = @text.lower_ascii()
+fn heading_named(word: Str) -> Heading? {
+  name = word.lower_ascii()
   if name == "start" { return :start }
-  :perform(Verb.from_name(name) else fail @mistake(:unknown_word(@text)))
+  :perform(try Verb.from_name(name))
+}
+
+fn Word.heading(self) -> Heading {
+  heading_named(@text) else fail @mistake(:unknown_word(@text))
+}
+
+// This goes by the first word, so that a list with a mistake in it still counts.
+pub fn looks_like_list(text: Str) -> Bool {
+  for line in text.lines() {
+    if words_on(line) is [first, ..] { return heading_named(first) is not none }
+  }
+
+  false
 }
 
 pub fn parse(text: Str) -> Script {
