@@ -13,6 +13,10 @@ test "a verb applies to every key after it, across commas, lines and comments" {
 expect parse("# nothing\n") == Script {}
 expect parse("\u{feff}start 1").start == [1]
 
+test "a comment ends at a carriage return" {
+  expect parse("# Week 3\rinsert 1 # a leaf\rdelete 1\r") == parse("insert 1 delete 1")
+}
+
 test "any list of operations reads back as it was written" (operations: List<Operation>) {
   lines = operations.map(operation => "{operation.verb.name} {operation.key}")
   expect parse(lines.join("\n")) == Script { operations }
