@@ -22,6 +22,34 @@ test "any list of operations reads back as it was written" (operations: List<Ope
   expect parse(lines.join("\n")) == Script { operations }
 }
 
+// All that Unicode says must end a line.
+table LineEnd         | characters: Str {
+  line_feed           | "\n"
+  carriage_return     | "\r"
+  both                | "\r\n"
+  vertical_tab        | "\u{b}"
+  form_feed           | "\u{c}"
+  next_line           | "\u{85}"
+  line_separator      | "\u{2028}"
+  paragraph_separator | "\u{2029}"
+}
+
+data Line { operation: Operation, has_comment: Bool, end: LineEnd }
+
+test "however lines end, a comment hides only its own, and each is counted once" (
+  lines: List<Line>,
+) {
+  var text = ""
+  for line in lines {
+    comment = if line.has_comment { " # Å… don't delete 5" } else { "" }
+    text.add("{line.operation.verb.name} {line.operation.key}{comment}{line.end.characters}")
+  }
+
+  expect parse(text) == Script { operations: lines.map(line => line.operation) }
+  expect complaint("{text}oops").starts_with("line {lines.size + 1}: ")
+  expect looks_like_list("# Week 3{each(LineEnd.all).characters}{text}") == not lines.is_empty()
+}
+
 test "each mistake is reported with its line" {
   expect complaint("insert 1\n\ninsert 2.5")
     == "line 3: expected insert, delete, search, start or a whole number, but found \"2.5\""
