@@ -29,6 +29,7 @@ The spec is a short brief. These are the readings that were chosen, for the owne
 - Inserting a stored key, or deleting one that isn't stored, is shown as a search that changes
   nothing.
 - Keys are 64-bit integers. `start` inserts its keys in the order given, off screen.
+- A line of the list, and so a comment, ends at any of Unicode's line breaks, such as a lone CR.
 - The leaves stay on one line, so the tree grows and shrinks at the top.
 - An operation is more eventful if it needs more repairs, and then if it changes the tree's height.
   Among equals, a run of repairs that has come up less often wins, and then the earlier one.

@@ -39,7 +39,17 @@ pub fn Mistake.message(self) -> Text {
 
 type Word { text: Str, line: Int }
 
-const separators = ascii_set(" \t\r,;")
+// A comment would hide the rest of the list if one of these were missed. Text that's pasted from a
+// slide or a word processor has some of them.
+const rarer_line_ends: List<Text> = ["\r", "\u{b}", "\u{c}", "\u{85}", "\u{2028}", "\u{2029}"]
+
+fn lines_of(text: Str) -> List<Str> {
+  var lines = text.lines()
+  for end in rarer_line_ends { lines = lines.flat_map(line => line.split_text(end)) }
+  lines
+}
+
+const separators = ascii_set(" \t,;")
 
 fn words_on(line: Str) -> List<Str> {
   (code, _) = line.cut('#')
@@ -48,7 +58,7 @@ fn words_on(line: Str) -> List<Str> {
 
 fn words_of(text: Str) -> List<Word> {
   var words = List<Word>()
-  for index, line in text.lines() {
+  for index, line in lines_of(text) {
     for word in words_on(line) { words.push(Word { text: word, line: index + 1 }) }
   }
 
@@ -83,7 +93,7 @@ fn Word.heading(self) -> Heading {
 
 // This goes by the first word, so that a list with a mistake in it still counts.
 pub fn looks_like_list(text: Str) -> Bool {
-  for line in text.lines() {
+  for line in lines_of(text) {
     if words_on(line) is [first, ..] { return heading_named(first) is not none }
   }
 
