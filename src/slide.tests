@@ -398,3 +398,11 @@ test "one key at most is gold, and a key is gold all the way from one row to ano
     earlier = rows
   }
 }
+
+test "the last key to move up is no longer gold when the next sets off" {
+  (lesson, movie) = film(script.parse("start 1 2 3 4 5 6 insert 7"), 2)
+  cue = lesson.cues[7]
+  expect cue.text == "The root splits. Its middle key, 4, moves up into a new root."
+  marks = movie.at(cue.span.begin + 300)
+  expect [4, 6].map(key => picture.color_of_key(marks, key)) == [:gold, :white]
+}
