@@ -406,3 +406,21 @@ test "the last key to move up is no longer gold when the next sets off" {
   marks = movie.at(cue.span.begin + 300)
   expect [4, 6].map(key => picture.color_of_key(marks, key)) == [:gold, :white]
 }
+
+// This leaves out a deleted key, which keeps its color as it fades.
+test "the key to watch, and no other, is gold from the first moment of its scene" (
+  sample: Sample,
+  speed: timeline.Speed,
+) {
+  (lesson, movie) = film(sample.script(12), sample.capacity, speed)
+  for cue in lesson.cues {
+    at_rest = Picture.of(movie, cue.span.end() - 1)
+    motion = lesson.motion(cue)
+    for percent in [0, 20, 50, 80] {
+      marks = movie.at(motion.begin + motion.length * percent / 100)
+      for key, _ in rows_of(at_rest) {
+        expect (picture.color_of_key(marks, key) == :gold) == at_rest.gold_keys.has(key)
+      }
+    }
+  }
+}
