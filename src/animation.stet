@@ -55,12 +55,15 @@ pub fn Animation.advance(edit self, take next: Frame, span: Span) {
 
     edit track =
       @tracks.get_or_insert(sprite, Track { first: to, last: to, is_shown_at_first: false })
+
+    // Colors change with the caption, even on what waits before it moves.
+    if track.last.paint != to.paint { track.changes.add(repaint(to.paint, span.begin)) }
     if from is none {
       // One that's been shown before gets to its new place while it can't be seen.
-      track.change(sprite, to, Span { begin: span.begin - 1, length: 1 })
+      track.move(sprite, to, Span { begin: span.begin - 1, length: 1 })
       track.changes.add(fade(0, 1, shift))
     } else {
-      track.change(sprite, to, if changes_rows(track.last, to) { span } else { shift })
+      track.move(sprite, to, if changes_rows(track.last, to) { span } else { shift })
     }
   }
 
@@ -77,7 +80,7 @@ fn Track.leave(edit self, sprite: Sprite, span: Span) {
   }
 }
 
-fn Track.change(edit self, sprite: Sprite, to: Pose, span: Span) {
+fn Track.move(edit self, sprite: Sprite, to: Pose, span: Span) {
   from = replace(edit @last, to)
   if changes_rows(from, to) {
     @changes.add(travel(from.at, to.at, span))
@@ -86,7 +89,6 @@ fn Track.change(edit self, sprite: Sprite, to: Pose, span: Span) {
   }
 
   if from.reach != to.reach { @stretches.add(stretch(sprite, from.reach, to.reach, span)) }
-  if from.paint != to.paint { @changes.add(repaint(to.paint, span.begin)) }
 }
 
 pub fn Span.timing(self) -> Text { "begin='{@begin}ms' dur='{@length}ms' fill='freeze'" }

@@ -415,9 +415,9 @@ test "the key to watch, and no other, is gold from the first moment of its scene
   (lesson, movie) = film(sample.script(12), sample.capacity, speed)
   for cue in lesson.cues {
     at_rest = Picture.of(movie, cue.span.end() - 1)
-    motion = lesson.motion(cue)
+    moving_time = rests(lesson, cue)[0] - cue.span.begin
     for percent in [0, 20, 50, 80] {
-      marks = movie.at(motion.begin + motion.length * percent / 100)
+      marks = movie.at(cue.span.begin + moving_time * percent / 100)
       for key, _ in rows_of(at_rest) {
         expect (picture.color_of_key(marks, key) == :gold) == at_rest.gold_keys.has(key)
       }
