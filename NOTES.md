@@ -9,6 +9,14 @@ The spec is a short brief. These are the readings that were chosen, for the owne
 - **What is "as little as it can"?** It's judged a scene at a time, from the leaves up. The keys
   in the leaves that a scene doesn't change move the least total distance that makes room. A node
   above them then moves only as far as it must to stay over the middle third of its children.
+- **May a moving key cross another?** It may. A new key on its way down, or a predecessor on its way
+  up, goes straight through the rows between. About one move in five between rows crosses a key, and
+  one in fifty goes behind it, which can hide most of the gold key for a fifth of a second. Opening
+  a path would prevent that, but would move branches that the operation doesn't affect.
+- **Is `1,000` one key or two?** It's two, 1 and 0, with no warning, since `100,200` has to be read
+  one way or the other. The alternative is to refuse a comma that has no space after it.
+- **Should a very long lesson be refused?** It isn't. 5,000 insertions take about 35 s and 3.5 GB of
+  memory, and make a 1.5 GB file whose keys are too small to read. The alternative is a limit.
 
 ## Rules that must always hold
 1. After every operation the keys are in order, and they're the ones that were inserted and not

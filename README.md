@@ -20,26 +20,28 @@ With `--out`, it also prints the questions as a handout, with their times and an
 
 The list comes from a file or standard input. It has the words `insert`, `delete` and `search`, each
 followed by one or more whole numbers. An opening `start` gives keys that are already in the tree.
-Commas and line breaks are optional, and `#` begins a comment. The exit code is 1 for a mistake in
-the list, 2 for a bad option or an unreadable file, and 3 if the output can't be written.
+Commas and line breaks are optional, and `#` begins a comment. A comma always separates keys, so
+write 1000 and not 1,000. The exit code is 1 for a mistake in the list, 2 for a bad option or an
+unreadable file, and 3 if the output can't be written.
 
 A gold key is the one to watch. A red node needs repair, a green one is helping or has just been
 repaired, and blue marks the path of a search, or a branch that changes parents. The whole tree is
 scaled to fit a 16:9 slide, so it reads best with up to about 40 keys. The file grows with the
-square of the lesson: 45 operations make 0.3 MB, and 1,500 make about 70 MB in a second or two.
+square of the lesson: 45 operations make 0.3 MB, 200 insertions make 4 MB, and 1,500 make 140 MB.
 
 ## What's proved
 Of the tree, for every capacity and every list of operations:
 - The keys are in order. An insertion adds just its key, a deletion removes just its key, and a
   search finds a key exactly when it's stored.
 - All leaves are at the same depth. No node is overfull, and none but the root is short.
-- A short node borrows whenever a neighbor can spare a key, and merges only otherwise, at every
-  level of a deletion.
+- A short node borrows whenever a neighbor under the same parent can spare a key, and merges only
+  otherwise, at every level of a deletion.
 - The tree gains a node for each split that it reports, and loses one for each merge. The only other
   node that comes or goes is a root, as the height changes by one.
 - The tree's own code never indexes out of range or overflows.
 
-Those proofs stop at the tree. That it's given the operations in the list is only tested.
+Those proofs stop at the tree. That it's given the operations in the list is only tested. So are the
+path that a search shows, that only an overfull node splits, and which key then goes up.
 
 Three smaller steps are proved as well, each for the numbers that it's given. Working those numbers
 out is only tested, and so is that they never make the step panic.
@@ -52,8 +54,8 @@ out is only tested, and so is that they never make the step panic.
   scored higher.
 
 ## What's checked on every run
-Each scene holds each stored key exactly once, and each operation's last scene is the proved tree.
-If either failed, the program would stop without writing anything.
+Each scene of an operation holds each stored key exactly once, and its last scene is the proved
+tree. If either failed, the program would stop without writing anything.
 
 ## What's only tested
 - The SVG itself. Tests play it for generated lessons, and look at what's painted:
@@ -62,10 +64,12 @@ If either failed, the program would stop without writing anything.
   - No key jumps or rests on another, and at most one changes rows at a time. An edge stays on the
     node below it as they move.
   - The right heading and the right caption, question or answer are showing, and no others.
-  - The colors mean what's said above, and the arrow points where the key is or would go.
+  - The colors mean what's said above, and the arrow points where the key is or would go. Apart
+    from a deleted key as it fades, only the key to watch is ever gold.
 
   The player is the tests' own, and not a browser. It leaves out easing, and estimates how wide text
-  is. Nothing checks that a moving key stays clear of the others, and one can briefly cross another.
+  is. Nothing checks that a moving key stays clear of the others. One that passes a row often
+  crosses a key there, and sometimes goes behind it for a moment.
 - That a whole scene moves unaffected branches as little as it can. In generated lessons, no leaves
   could be nudged so that unaffected keys move less, and a parent stops as soon as it may.
 - That the questions are at the most eventful operations, and their answers are what then happens.
