@@ -1,22 +1,7 @@
 # Notes
 
 ## Open questions
-The spec is a short brief. These are the readings that were chosen, for the owner to confirm.
-- **Is "capacity" a count of keys or of children?** It's the most keys that a node may hold, so
-  capacity 2 is a 2-3 tree. A node other than the root is short below half of that, rounded down.
-- **Does a full node split on the way down, or once it overflows?** Once it overflows, since that
-  works for every capacity, and shows the class why the split is needed.
-- **What is "as little as it can"?** It's judged a scene at a time, from the leaves up. The keys
-  in the leaves that a scene doesn't change move the least total distance that makes room. A node
-  above them then moves only as far as it must to stay over the middle third of its children.
-- **May a moving key cross another?** It may. A new key on its way down, or a predecessor on its way
-  up, goes straight through the rows between. About one move in five between rows crosses a key, and
-  one in fifty goes behind it, which can hide most of the gold key for a fifth of a second. Opening
-  a path would prevent that, but would move branches that the operation doesn't affect.
-- **Is `1,000` one key or two?** It's two, 1 and 0, with no warning, since `100,200` has to be read
-  one way or the other. The alternative is to refuse a comma that has no space after it.
-- **Should a very long lesson be refused?** It isn't. 5,000 insertions take about 35 s and 3.5 GB of
-  memory, and make a 1.5 GB file whose keys are too small to read. The alternative is a limit.
+None.
 
 ## Rules that must always hold
 1. After every operation the keys are in order, and they're the ones that were inserted and not
@@ -28,8 +13,17 @@ The spec is a short brief. These are the readings that were chosen, for the owne
    none comes to rest on another.
 6. A branch that a scene doesn't affect moves no further than it must.
 7. The questions come at the most eventful operations, and their answers are what then happens.
+8. Clicking through the steps shows just what the animation shows, in its order. Each step starts
+   where the last one rested, and rests with each stored key drawn exactly once.
+9. No step goes on until she asks. A question's slide doesn't give away its answer, and no step's
+   file holds anything of a later step, even hidden.
+10. After a run with `--steps` succeeds, the folder's slides are that lesson's alone, and every link
+    leads to the right one. No file there that the program didn't make is ever changed or removed.
 
 ## Other rules
+- Capacity counts keys, so capacity 2 is a 2-3 tree. A node other than the root is short below half
+  of that, rounded down.
+- A node splits once it overflows, and not on the way down.
 - A split sends up the middle key, or the lower of two middle keys.
 - A short node's neighbors are the nodes beside it under the same parent. It borrows from the left
   one if both can spare a key, and merges with the left one if it has both.
@@ -39,6 +33,11 @@ The spec is a short brief. These are the readings that were chosen, for the owne
 - Keys are 64-bit integers. `start` inserts its keys in the order given, off screen.
 - A line of the list, and so a comment, ends at any of Unicode's line breaks, such as a lone CR.
 - The leaves stay on one line, so the tree grows and shrinks at the top.
+- Least movement is judged a scene at a time, from the leaves up. The keys in the leaves that a
+  scene doesn't change move the least total distance that makes room. A node above them then moves
+  only as far as it must to stay over the middle third of its children.
+- A moving key may cross another, or go behind it. No branch moves to open a path for it.
+- No lesson is refused for its length.
 - An operation is more eventful if it needs more repairs, and then if it changes the tree's height.
   Among equals, a run of repairs that has come up less often wins, and then the earlier one.
 - An operation with no repair gets no question, so there may be fewer than were asked for.
@@ -47,3 +46,23 @@ The spec is a short brief. These are the readings that were chosen, for the owne
   animate shows the opening.
 - `--out` is refused if it names the file that's being read, or any file whose first word outside a
   comment is `start`, `insert`, `delete` or `search`.
+
+### With `--steps`
+- The opening, each scene, each question and each answer is one step, numbered from 1. A file's
+  number has three digits, or as many as the last step's if that has more.
+- A step's heading, words, colors, scale and positions are the animation's. So its colors change
+  with its caption, as it opens, and only then does anything move.
+- A step shows "Step 5 of 56", and has no progress bar or countdown.
+- The links Back, Replay, Contents and Next cover nothing, and keep their places from step to step.
+  The first step has no Back, and the last no Next. A click anywhere else is Next, even in the
+  window's margin. Only the keyboard needs a script, and a key that's pressed with Alt, Ctrl or Meta
+  is left to the browser.
+- The contents lists the opening and each operation, and grows taller than a slide if it must.
+- The handout says "The lesson has 56 steps.", and gives each question's own step for its time.
+- Anything with a slide's name that isn't a plain file with the mark is named, and the run changes
+  nothing and exits with 2. That includes a symbolic link to a slide, and a file that can't be read.
+  The mark counts wherever it is in a file.
+- `--steps` with `--out` is refused with 2, before the list is read. Neither that nor a mistake in
+  the list creates or changes anything.
+- Runs on the same folder take turns. One that fails or is killed as it writes may leave whole
+  slides of both lessons, which the next run puts right.
