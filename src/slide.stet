@@ -9,21 +9,39 @@ import ./timeline { Chapter, Cue, Timeline }
 
 pub fn draw(board: Storyboard, lesson: Timeline) -> Text {
   view = View.fit(board.scenes())
-  scale = F64(area_width) / F64(view.width)
   whole = Span { begin: 0, length: lesson.length() }
+  headings = lesson.chapters.map(chapter => shown_during(chapter.span, whole, heading(chapter)))
+  words = lesson.cues.map(cue => shown_during(cue.span, whole, caption(cue) + countdown(cue)))
+  progress_bar = """
+    <rect y='715' width='0' height='5' fill='#6ea3ff'>
+    <animate attributeName='width' values='0;1280' {whole.timing()}/>
+    </rect>
+    """
+
+  compose(board, view, headings.join(""), tree(lesson, view), words.join(""), progress_bar)
+}
+
+// `extras` are drawn over the rest.
+pub fn compose(
+  board: Storyboard,
+  view: View,
+  headings: Str,
+  sprites: Str,
+  words: Str,
+  extras: Str,
+) -> Text {
+  scale = F64(area_width) / F64(view.width)
   """
     <svg xmlns='http://www.w3.org/2000/svg' viewBox='0 0 1280 720' font-family='Helvetica, Arial, sans-serif' fill='#16202e'>
     <title>A B-tree rebalances</title>
     <rect width='1280' height='720' fill='#fcfcfa'/>
     <text x='1240' y='52' font-size='22' text-anchor='end' fill='#566173'>{captions.rules(board.capacity)}</text>
-    {lesson.chapters.map(chapter => heading(chapter, whole)).join("")}
+    {headings}
     <g transform='translate(40 88) scale({scale.to_fixed(9)})' font-size='20' font-weight='bold' text-anchor='middle'>
-    {tree(lesson, view)}</g>
+    {sprites}</g>
     <rect y='580' width='1280' height='140' fill='#16202e'/>
-    {lesson.cues.map(cue => caption(cue, whole)).join("")}
-    <rect y='715' width='0' height='5' fill='#6ea3ff'>
-    <animate attributeName='width' values='0;1280' {whole.timing()}/>
-    </rect>
+    {words}
+    {extras}
     </svg>
 
     """
@@ -57,11 +75,11 @@ fn shown_during(span: Span, whole: Span, content: Str) -> Text {
 
 fn escaped(text: Str) -> Text { codec.escape_markup(text, ascii_set("&<>")) }
 
-fn heading(chapter: Chapter, whole: Span) -> Text {
-  shown_during(chapter.span, whole, """
+pub fn heading(chapter: Chapter) -> Text {
+  """
     <text x='40' y='54' font-size='34' font-weight='bold'>{escaped(chapter.title)}<tspan dx='18' font-size='22' font-weight='normal' fill='#566173'>{chapter.counter}</tspan></text>
 
-    """)
+    """
 }
 
 // This many letters fit across the slide, even in a wide typeface.
@@ -89,20 +107,22 @@ fn wrapped(text: Str) -> List<Text> {
   lines
 }
 
-fn caption(cue: Cue, whole: Span) -> Text {
-  countdown = """
+pub fn caption(cue: Cue) -> Text {
+  match cue.voice {
+    :narration => centered(cue.text, 657, "#ffffff")
+    :question(number) => card("QUESTION {number}: PAUSE AND PREDICT", cue.text, "#ffe58a")
+    :answer(number) => card("ANSWER {number}", cue.text, "#c4f0d4")
+  }
+}
+
+fn countdown(cue: Cue) -> Text {
+  if cue.voice is not :question(_) { return "" }
+  """
     <rect y='576' width='1280' height='6' fill='#d97706'>
     <animate attributeName='width' values='1280;0' {cue.span.timing()}/>
     </rect>
 
     """
-
-  shown_during(cue.span, whole, match cue.voice {
-    :narration => centered(cue.text, 657, "#ffffff")
-    :question(number) =>
-      card("QUESTION {number}: PAUSE AND PREDICT", cue.text, "#ffe58a") + countdown
-    :answer(number) => card("ANSWER {number}", cue.text, "#c4f0d4")
-  })
 }
 
 fn card(label: Str, text: Str, color: Str) -> Text {
