@@ -1,5 +1,6 @@
 // Writes a run of frames as SVG. Each sprite is one element for the whole lesson, with a SMIL
-// animation for each change to its pose, so whatever stays still costs nothing.
+// animation for each change to its pose, so whatever stays still costs nothing. A Flipbook writes
+// the same moves, each by itself.
 //
 // This builds plain text because Html takes no values in SMIL's attributes. Only numbers and fixed
 // names go into it.
@@ -38,13 +39,16 @@ pub fn Animation.new(take opening: Frame) -> Animation {
 
 fn changes_rows(from: Pose, to: Pose) -> Bool { to.is_in_node and from.at.y != to.at.y }
 
+// If a key changes rows, the rest wait until it's out of their way, and stop before it lands.
+fn time_to_shift(current: Frame, next: Frame, span: Span) -> Span {
+  has_traveler =
+    next.any((sprite, to) => current.get(sprite) is some(from) and changes_rows(from, to))
+  if has_traveler { span.part(25, 70) } else { span.part(0, 50) }
+}
+
 // Moves everything to its pose in the next frame, within `span`.
 pub fn Animation.advance(edit self, take next: Frame, span: Span) {
-  // If a key changes rows, the rest wait until it's out of their way, and stop before it lands.
-  has_traveler =
-    next.any((sprite, to) => @current.get(sprite) is some(from) and changes_rows(from, to))
-  shift = if has_traveler { span.part(25, 70) } else { span.part(0, 50) }
-
+  shift = time_to_shift(@current, next, span)
   for sprite, _ in @current {
     if not next.has(sprite) { @tracks[sprite].leave(sprite, shift) }
   }
@@ -140,18 +144,69 @@ table layer(sprite: Sprite) -> Int {
 pub fn Animation.svg(self, view: View) -> Text {
   var groups = ""
   for sprite in @tracks.keys().sorted_by(sprite => layer(sprite)) {
-    track = @tracks[sprite]
-    pose = track.first
-    opacity = if track.is_shown_at_first { 1 } else { 0 }
-    groups.add("""
-      <g transform='translate({pose.at.x} {pose.at.y})' opacity='{opacity}' fill='{pose.paint.fill}' stroke='{pose.paint.stroke}'>
-      {shape(sprite, track, view)}
-      {track.changes}</g>
-
-      """)
+    groups.add(group(sprite, @tracks[sprite], view))
   }
 
   groups
+}
+
+pub type Flipbook {
+  current: Frame? = none,
+  // Within a layer, the animation stacks sprites in the order that they first appear.
+  arrivals: Map<Sprite, Int> = Map(),
+}
+
+pub fn Flipbook.new() -> Flipbook { Flipbook {} }
+
+// Writes just the move to the next frame, which begins at time 0 and takes `length` milliseconds.
+// A viewer that can't animate shows where it ends. The first frame is still.
+pub fn Flipbook.turn(edit self, take next: Frame, length: Int, view: View) -> Text {
+  for sprite, _ in next {
+    if not @arrivals.has(sprite) { @arrivals[sprite] = @arrivals.size }
+  }
+
+  var move = Animation(@current.take() else next), groups = ""
+  span = Span { begin: 0, length }
+  wait = Span { begin: 0, length: time_to_shift(move.current, next, span).begin }
+  move.advance(next, span)
+  for sprite in move.tracks.keys().sorted_by(sprite => (layer(sprite), @arrivals[sprite])) {
+    edit track = move.tracks[sprite]
+    track.rest_at_end(sprite, next.has(sprite), wait)
+    groups.add(group(sprite, track, view))
+  }
+
+  @current = next
+  groups
+}
+
+// Makes the last pose the one that shows when nothing animates it. So a sprite that waits before it
+// changes has to be held in its old pose until then.
+fn Track.rest_at_end(edit self, sprite: Sprite, is_shown: Bool, wait: Span) {
+  from = replace(edit @first, @last)
+  was_shown = replace(edit @is_shown_at_first, is_shown)
+  is_traveler = is_shown and changes_rows(from, @last)
+  if wait.length == 0 or is_traveler { return }
+
+  if from.at != @last.at { @changes.add(slide(from.at, from.at, wait)) }
+  if from.reach != @last.reach {
+    @stretches.add(stretch(sprite, from.reach, from.reach, wait))
+  }
+
+  if was_shown != is_shown {
+    opacity = if was_shown { 1 } else { 0 }
+    @changes.add(fade(opacity, opacity, wait))
+  }
+}
+
+fn group(sprite: Sprite, track: Track, view: View) -> Text {
+  pose = track.first
+  opacity = if track.is_shown_at_first { 1 } else { 0 }
+  """
+    <g transform='translate({pose.at.x} {pose.at.y})' opacity='{opacity}' fill='{pose.paint.fill}' stroke='{pose.paint.stroke}'>
+    {shape(sprite, track, view)}
+    {track.changes}</g>
+
+    """
 }
 
 fn shape(sprite: Sprite, track: Track, view: View) -> Text {

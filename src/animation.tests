@@ -50,3 +50,15 @@ test "the rest only move while a key that changes rows is in its lane" {
   expect svg.contains("keyTimes='0;.25;.7;1'")
   expect svg.contains("values='50 300;10 300' begin='2250ms' dur='450ms'")
 }
+
+test "a move by itself is drawn where it ends, and what waits is held where it was" {
+  var before = key_at(10, 300), after = key_at(90, 180)
+  before[:key(8)] = Pose { ..before[:key(7)], at: Point { x: 50, y: 300 } }
+  after[:key(8)] = before[:key(7)]
+  var book = Flipbook()
+  _ = book.turn(before, 1000, view)
+  svg = book.turn(after, 1000, view)
+  expect svg.contains("translate(90 180)") and svg.contains("translate(10 300)")
+  expect svg.contains("values='50 300;50 300' begin='0ms' dur='250ms'")
+  expect svg.contains("values='50 300;10 300' begin='250ms' dur='450ms'")
+}

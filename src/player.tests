@@ -219,6 +219,21 @@ pub fn Movie.at(self, time: Int) -> List<Mark> {
   marks
 }
 
+fn Element.every_element(self) -> List<Element> {
+  [Element { ..self, children: [] }] + @children.flat_map(child => child.every_element())
+}
+
+// When the last animation ends.
+pub fn Movie.end(self) -> Int {
+  @root.every_element().flat_map(element => element.changes.map(change => change.end)).max() else 0
+}
+
+// All the text in the file, whether or not it's ever painted.
+pub fn Movie.all_text(self) -> List<Text> {
+  texts = @root.every_element().filter(element => element.name is "text" | "tspan")
+  texts.map(element => element.text).filter(text => not text.is_empty())
+}
+
 fn Element.is_smooth(self) -> Bool {
   @children.all(child => child.is_smooth()) and @changes.all(change => {
     if change.begin == change.end { return true }

@@ -10,8 +10,7 @@ pub fn write(board: Storyboard, lesson: Timeline) -> Text {
     match cue.voice {
       :narration => {}
       :question(number) => {
-        chapter = lesson.chapters.first_where(each => cue.span.begin < each.span.end())
-          else panic("every cue is in a chapter")
+        chapter = lesson.chapter_of(cue)
         asked.add("\n{number}. {chapter.title} (at {clock(cue.span.begin)})\n\n")
         for row in rows(cue.scene) { asked.add("     {row}\n") }
         asked.add("\n   {cue.text.replace("? ", "?\n   ")}\n")

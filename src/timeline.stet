@@ -28,6 +28,10 @@ pub fn Timeline.length(self) -> Int { @cues.last()?.span.end() else 0 }
 // The first part of a cue, when things move. They're still for the rest of it.
 pub fn Timeline.motion(self, cue: Cue) -> Span { Span { ..cue.span, length: @scaled(motion_time) } }
 
+pub fn Timeline.chapter_of(self, cue: Cue) -> Chapter {
+  @chapters[@chapters.partition_point(chapter => chapter.span.end() <= cue.span.begin)]
+}
+
 fn Timeline.scaled(self, time: Int) -> Int { time * 100 / @speed }
 
 fn Timeline.time_to_show(self, text: Str) -> Int {

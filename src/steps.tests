@@ -1,0 +1,134 @@
+import ./btree { Capacity }
+import ./picture { Picture }
+import ./player { Mark, Movie }
+import ./questions
+import ./samples { Sample }
+import ./script { Script }
+
+test step_name {
+  1, 1       => "step-001.svg"
+  999, 999   => "step-999.svg"
+  1, 1000    => "step-0001.svg"
+  1000, 1000 => "step-1000.svg"
+  42, 10_000 => "step-00042.svg"
+}
+
+// One lesson, drawn both ways.
+data Deck { lesson: Timeline, animation: Text, files: Map<Text, Text> }
+
+fn Deck.new(script: Script, capacity: Capacity, speed: timeline.Speed = 100) -> Deck {
+  board = storyboard.stage(script, capacity)
+  lesson = timeline.schedule(board, questions.pose(board, 3), speed, 10)
+  var files = Map<Text, Text>()
+  draw(board, lesson, (name, svg) => files[name] = svg)
+  Deck { lesson, animation: slide.draw(board, lesson), files }
+}
+
+fn file_of(index: Int) -> Text { "step-{(index + 1).zero_pad(3)}.svg" }
+
+fn Deck.step(self, index: Int) -> Movie { Movie.read(@files[file_of(index)]) }
+
+fn is_control(mark: Mark) -> Bool { mark.from.y >= 62.0 and mark.to.y <= 88.0 }
+
+fn is_bar(mark: Mark) -> Bool {
+  mark.shape == :rect and mark.pen.stroke == "none" and mark.to.y - mark.from.y < 10.0
+}
+
+// This compares the whole of what's painted, and in order, so it notices which key is in front.
+test "at each moment a step shows what the animation does, without the bars" (
+  sample: Sample,
+  speed: timeline.Speed,
+) {
+  deck = Deck(sample.script(8), sample.capacity, speed)
+  animation = Movie.read(deck.animation)
+  for index, cue in deck.lesson.cues {
+    step = deck.step(index)
+    moving_time = min(deck.lesson.motion(cue).length, cue.span.length - 1)
+    for percent in [0, 10, 25, 40, 65, 85, 100] {
+      time = moving_time * percent / 100
+      expect step.at(time).filter(mark => not is_control(mark))
+        == animation.at(cue.span.begin + time).filter(mark => not is_bar(mark))
+    }
+  }
+}
+
+// Where each part of the tree is. Colors are left out, since they change with the caption.
+fn outlines(marks: [Mark]) -> List<Mark> {
+  parts = marks.filter(mark => mark.shape is :key(_) or mark.pen.stroke != "none")
+  parts.map(mark => Mark { ..mark, pen: player.Pen { opacity: mark.pen.opacity } })
+}
+
+test "a step starts where the last one rested, moves once, and rests as its still shows" (
+  sample: Sample,
+  speed: timeline.Speed,
+) {
+  deck = Deck(sample.script(12), sample.capacity, speed)
+  var rested = deck.step(0).at(-1)
+  for index in 0..deck.lesson.cues.size {
+    step = deck.step(index)
+    expect outlines(step.at(0)) == outlines(rested)
+    expect step.end() * speed <= 1500 * 100
+    rested = step.at(step.end())
+    expect step.at(-1) == rested and step.at(86_400_000) == rested
+  }
+}
+
+fn keys_in(marks: [Mark]) -> List<Int> {
+  marks.filter_map(mark => if mark.shape is :key(key) { key } else { none }).sorted()
+}
+
+test "each still has each stored key exactly once, in plain view" (sample: Sample) {
+  script = sample.script(12)
+  deck = Deck(script, sample.capacity)
+  var stored = Set.of(script.start)
+  var states: List<List<Int>> = [stored.keys().sorted()]
+  for operation in script.operations {
+    if operation.verb == :insert { stored.add(operation.key) }
+    if operation.verb == :delete { _ = stored.swap_remove(operation.key) }
+    states.push(stored.keys().sorted())
+  }
+
+  for index, cue in deck.lesson.cues {
+    done = deck.lesson.chapters.count(chapter => chapter.span.end() <= cue.span.end())
+    is_between = deck.lesson.chapters[done - 1].span.end() == cue.span.end()
+    keys = Picture.of(deck.step(index), -1).root.nodes().flat_map(node => node.keys()).sorted()
+    expect keys == states[done - 1] or (not is_between and keys == states[done])
+  }
+}
+
+test "a step's file holds its own words, and no key but its own and the last step's" (
+  sample: Sample,
+) {
+  deck = Deck(sample.script(12), sample.capacity)
+  for index in 0..deck.lesson.cues.size {
+    step = deck.step(index)
+    keys = Set.of(keys_in(step.at(-1)) + keys_in(deck.step(max(index - 1, 0)).at(-1)))
+    painted = picture.words_on(step.at(-1)) + keys.map(key => "{key}")
+    expect step.all_text().join(" ").words().list().sorted()
+      == painted.join(" ").words().list().sorted()
+  }
+}
+
+test "a question's slide doesn't move, has no gold key and doesn't hold its answer" (
+  sample: Sample,
+) {
+  deck = Deck(sample.script(20), sample.capacity)
+  for index, cue in deck.lesson.cues {
+    if cue.voice is not :question(_) { continue }
+    svg = deck.files[file_of(index)]
+    expect deck.step(index).end() == 0 and not svg.contains(frame.Paint.starred.fill)
+    expect ["ANSWER", "moved up", "came down"].all(words => not svg.contains(words))
+  }
+}
+
+test "a step says which it is" {
+  deck = Deck(script.parse("start 1 2 insert 3"), 2)
+  expect picture.words_on(deck.step(3).at(-1)) == [
+    "Insert 3 1 of 1",
+    "A node holds 1 to 2 keys",
+    "Step 4 of 7",
+    "QUESTION 1: PAUSE AND PREDICT",
+    "Which key will move up out of the overfull leaf?",
+    "How many nodes will split, and will the tree get taller?",
+  ]
+}
