@@ -67,7 +67,7 @@ fn read_change(element: Element) -> Change {
   Change { attribute, begin, end, values, key_times, is_kept: given.get("fill") == "freeze" }
 }
 
-pub fn Movie.read(svg: Str) -> Movie {
+pub fn Movie.read(svg: Str, height: Int = 720) -> Movie {
   var open: List<Element> = [Element { name: "document" }]
   for piece in svg.split('<') {
     (tag, some(text)) = piece.cut('>') else continue
@@ -89,7 +89,7 @@ pub fn Movie.read(svg: Str) -> Movie {
   expect open.size == 1 and open[0].children.size == 1
   root = open[0].children[0]
   expect root.attributes.get("xmlns") == "http://www.w3.org/2000/svg"
-  expect root.attributes.get("viewBox") == "0 0 1280 720"
+  expect root.attributes.get("viewBox") == "0 0 1280 {height}"
   Movie { root }
 }
 
@@ -134,6 +134,7 @@ pub data Pen {
   stroke: Text = "none",
   font_size: F64 = 16.0,
   anchor: Text = "start",
+  link: Text? = none,
 }
 
 fn Pen.point(self, x: F64, y: F64) -> Point {
@@ -148,6 +149,7 @@ fn Pen.inside(self, element: Element, time: Int) -> Pen {
     stroke: element.get("stroke", time) else @stroke,
     font_size: element.number("font-size", time, @font_size),
     anchor: element.get("text-anchor", time) else @anchor,
+    link: if element.name == "a" { element.attributes["href"] } else { @link },
   }
 
   for step in (element.get("transform", time) else "").split(')') {
@@ -194,7 +196,7 @@ fn Element.paint(self, outer: Pen, time: Int, edit marks: List<Mark>) {
   if @get("display", time) == "none" or @get("opacity", time) == "0" { return }
   pen = outer.inside(self, time)
   match @name {
-    "svg" | "g" => for child in @children { child.paint(pen, time, edit marks) }
+    "svg" | "g" | "a" => for child in @children { child.paint(pen, time, edit marks) }
     "title" => {}
     "text" => marks.push(text_mark(self, pen, time))
     "path" => marks.push(Mark { shape: :arrow, from: pen.origin, to: pen.origin, pen })
@@ -217,6 +219,15 @@ pub fn Movie.at(self, time: Int) -> List<Mark> {
   var marks = List<Mark>()
   @root.paint(Pen {}, time, edit marks)
   marks
+}
+
+// Where a click leads once all is at rest. It goes to whatever is in front.
+pub fn Movie.click(self, point: Point) -> Text? {
+  hit = try @at(@end()).last_where(mark => {
+    mark.from.x <= point.x <= mark.to.x and mark.from.y <= point.y <= mark.to.y
+  })
+
+  hit.pen.link
 }
 
 fn Element.every_element(self) -> List<Element> {

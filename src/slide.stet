@@ -73,7 +73,7 @@ fn shown_during(span: Span, whole: Span, content: Str) -> Text {
   group + "</g>\n"
 }
 
-fn escaped(text: Str) -> Text { codec.escape_markup(text, ascii_set("&<>")) }
+pub fn escaped(text: Str) -> Text { codec.escape_markup(text, ascii_set("&<>")) }
 
 pub fn heading(chapter: Chapter) -> Text {
   """

@@ -4,7 +4,9 @@ import ./frame { View }
 import ./layout { Layout }
 import ./slide
 import ./storyboard { Storyboard }
-import ./timeline { Timeline }
+import ./timeline { Chapter, Timeline }
+
+const contents_name = "contents.svg"
 
 fn step_name(number: Int, count: Size) -> Text {
   "step-{number.zero_pad(max(3, "{count}".size))}.svg"
@@ -29,9 +31,58 @@ pub fn draw<E>(board: Storyboard, lesson: Timeline, save: fn(Str, Str) fails E) 
     )
     save(step_name(index + 1, count), svg)
   }
+
+  save(contents_name, contents(lesson))
 }
 
 // These go in the strip between the heading and the tree.
 fn controls(number: Int, count: Size) -> Text {
   "<text x='40' y='81' font-size='16' fill='#566173'>Step {number} of {count}</text>"
+}
+
+const first_row_y = 80
+const row_pitch = 38
+
+fn contents(lesson: Timeline) -> Text {
+  var rows = ""
+  for index, chapter in lesson.chapters {
+    rows.add(contents_row(lesson, chapter, first_row_y + index * row_pitch))
+  }
+
+  // Without a height, a browser would shrink a tall page to fit its window, and not scroll it.
+  height = max(720, first_row_y + lesson.chapters.size * row_pitch + 32)
+  size = if height > 720 {
+    " width='100%' height='{height}' preserveAspectRatio='xMidYMin'"
+  } else {
+    ""
+  }
+
+  """
+    <svg xmlns='http://www.w3.org/2000/svg' viewBox='0 0 1280 {height}'{size} font-family='Helvetica, Arial, sans-serif' font-size='22' fill='#16202e'>
+    <title>Contents</title>
+    <rect width='1280' height='{height}' fill='#fcfcfa'/>
+    <text x='40' y='54' font-size='34' font-weight='bold'>Contents</text>
+    {rows}</svg>
+
+    """
+}
+
+fn contents_row(lesson: Timeline, chapter: Chapter, top: Int) -> Text {
+  first = lesson.cues_before(chapter.span.begin)
+  baseline = top + 25
+  var fill: Str = "#e9edf3", question = ""
+  for cue in lesson.cues[first..lesson.cues_before(chapter.span.end())] {
+    :question(number) = cue.voice else continue
+    fill = "#ffe58a"
+    question = "<text x='880' y='{baseline}'>Question {number}</text>\n"
+  }
+
+  """
+    <a href='{step_name(first + 1, lesson.cues.size)}'>
+    <rect x='40' y='{top}' width='1200' height='34' rx='6' fill='{fill}'/>
+    <text x='56' y='{baseline}' font-weight='bold'>{slide.escaped(chapter.title)}<tspan dx='14' font-weight='normal' fill='#566173'>{chapter.counter}</tspan></text>
+    {question}<text x='1224' y='{baseline}' text-anchor='end'>Step {first + 1}</text>
+    </a>
+
+    """
 }

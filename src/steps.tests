@@ -1,6 +1,6 @@
 import ./btree { Capacity }
 import ./picture { Picture }
-import ./player { Mark, Movie }
+import ./player { Mark, Movie, Point }
 import ./questions
 import ./samples { Sample }
 import ./script { Script }
@@ -131,4 +131,59 @@ test "a step says which it is" {
     "Which key will move up out of the overfull leaf?",
     "How many nodes will split, and will the tree get taller?",
   ]
+}
+
+fn center(mark: Mark) -> Point {
+  Point { x: (mark.from.x + mark.to.x) / 2.0, y: (mark.from.y + mark.to.y) / 2.0 }
+}
+
+// The words in each row of the contents, by the file that a click on them opens.
+fn entries(page: Movie) -> List<(Text, Text)> {
+  var rows = Map<Text, List<Text>>()
+  for mark in page.at(0) {
+    :label(words) = mark.shape else continue
+    if page.click(center(mark)) is some(file) { rows.get_or_insert(file, []).push(words) }
+  }
+
+  rows.map((file, words) => (file, words.join(", ")))
+}
+
+test "the contents lists the opening and each operation, and marks those with a question" {
+  page = Movie.read(Deck(script.parse("start 1 2 insert 3 search 1"), 2).files["contents.svg"])
+  expect entries(page) == [
+    ("step-001.svg", "A B-tree rebalances, Step 1"),
+    ("step-002.svg", "Insert 3 1 of 2, Question 1, Step 2"),
+    ("step-008.svg", "Search for 1 2 of 2, Step 8"),
+  ]
+}
+
+test "each heading in the contents leads to the first step that has it" (sample: Sample) {
+  deck = Deck(sample.script(15), sample.capacity)
+  var expected = List<(Text, Text)>(), last_heading = ""
+  for index in 0..deck.lesson.cues.size {
+    words = picture.words_on(deck.step(index).at(-1))
+    if words[0] != last_heading {
+      expected.push((file_of(index), "{words[0]}, Step {index + 1}"))
+    }
+
+    last_heading = words[0]
+    if words.first_where(line => line.starts_with("QUESTION")) is some(label) {
+      edit row = expected[expected.size - 1]
+      row.1 = row.1.replace(", Step", ", Question {label["QUESTION ".size..].cut(':').0}, Step")
+    }
+  }
+
+  expect entries(Movie.read(deck.files["contents.svg"])) == expected
+}
+
+test "the contents grows taller than a slide if it must, and stays readable" {
+  for (count, height) in [(15, 720), (16, 758), (100, 3950)] {
+    keys = List.filled_by(count, index => "{Int.min_value() + index}").join(" ")
+    svg = Deck(script.parse("search {keys}"), 2).files["contents.svg"]
+    page = Movie.read(svg, height)
+    expect entries(page).size == count + 1
+    expect picture.words_on(page.at(0)).size == 1 + 2 * (count + 1)
+    expect page.at(0).all(mark => mark.pen.font_size >= 22.0 and mark.pen.scale == 1.0)
+    expect svg.contains("width='100%' height='{height}'") == (height > 720)
+  }
 }

@@ -32,6 +32,11 @@ pub fn Timeline.chapter_of(self, cue: Cue) -> Chapter {
   @chapters[@chapters.partition_point(chapter => chapter.span.end() <= cue.span.begin)]
 }
 
+// How many cues have begun before `time`.
+pub fn Timeline.cues_before(self, time: Int) -> Int {
+  @cues.partition_point(cue => cue.span.begin < time)
+}
+
 fn Timeline.scaled(self, time: Int) -> Int { time * 100 / @speed }
 
 fn Timeline.time_to_show(self, text: Str) -> Int {
