@@ -60,7 +60,7 @@ fn encloses(outer: Mark, inner: Mark) -> Bool {
     and inner.to.y <= outer.to.y
 }
 
-fn overlaps(one: Mark, other: Mark) -> Bool {
+pub fn overlaps(one: Mark, other: Mark) -> Bool {
   one.from.x < other.to.x
     and other.from.x < one.to.x
     and one.from.y < other.to.y

@@ -197,7 +197,7 @@ fn Element.paint(self, outer: Pen, time: Int, edit marks: List<Mark>) {
   pen = outer.inside(self, time)
   match @name {
     "svg" | "g" | "a" => for child in @children { child.paint(pen, time, edit marks) }
-    "title" => {}
+    "title" | "script" => {}
     "text" => marks.push(text_mark(self, pen, time))
     "path" => marks.push(Mark { shape: :arrow, from: pen.origin, to: pen.origin, pen })
     "line" => {
@@ -206,6 +206,10 @@ fn Element.paint(self, outer: Pen, time: Int, edit marks: List<Mark>) {
       marks.push(Mark { shape: :line, from, to, pen })
     }
     "rect" => {
+      if pen.fill == "none" {
+        expect pen.stroke == "none" and @get("pointer-events", time) == "all"
+      }
+
       (x, y) = (@number("x", time), @number("y", time))
       to = pen.point(x + @number("width", time), y + @number("height", time))
       marks.push(Mark { shape: :rect, from: pen.point(x, y), to, pen })
@@ -214,16 +218,23 @@ fn Element.paint(self, outer: Pen, time: Int, edit marks: List<Mark>) {
   }
 }
 
-// What's painted at one time, from back to front. Before time 0, nothing has been animated.
-pub fn Movie.at(self, time: Int) -> List<Mark> {
+// This includes a rectangle that has no paint, and is only there to be clicked.
+fn Movie.marks(self, time: Int) -> List<Mark> {
   var marks = List<Mark>()
   @root.paint(Pen {}, time, edit marks)
   marks
 }
 
+// What's painted at one time, from back to front. Before time 0, nothing has been animated.
+pub fn Movie.at(self, time: Int) -> List<Mark> {
+  var marks = @marks(time)
+  marks.retain(mark => mark.shape != :rect or mark.pen.fill != "none")
+  marks
+}
+
 // Where a click leads once all is at rest. It goes to whatever is in front.
 pub fn Movie.click(self, point: Point) -> Text? {
-  hit = try @at(@end()).last_where(mark => {
+  hit = try @marks(@end()).last_where(mark => {
     mark.from.x <= point.x <= mark.to.x and mark.from.y <= point.y <= mark.to.y
   })
 

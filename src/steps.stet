@@ -35,9 +35,50 @@ pub fn draw<E>(board: Storyboard, lesson: Timeline, save: fn(Str, Str) fails E) 
   save(contents_name, contents(lesson))
 }
 
-// These go in the strip between the heading and the tree.
+// What can be seen of these is in the strip between the heading and the tree.
 fn controls(number: Int, count: Size) -> Text {
-  "<text x='40' y='81' font-size='16' fill='#566173'>Step {number} of {count}</text>"
+  back: Text? = if number > 1 { step_name(number - 1, count) } else { none }
+  next: Text? = if number < count { step_name(number + 1, count) } else { none }
+
+  var svg = "<text x='40' y='81' font-size='16' fill='#566173'>Step {number} of {count}</text>\n"
+  if next is some(target) { svg.add(link_from_anywhere(target)) }
+  if back is some(target) { svg.add(button(0, "Back", target)) }
+  svg.add(button(1, "Replay", step_name(number, count)))
+  svg.add(button(2, "Contents", contents_name))
+  if next is some(target) { svg.add(button(3, "Next", target)) }
+  svg + keyboard(back else "", next else "")
+}
+
+// This reaches far beyond the slide, to take in the margins of a window that isn't 16:9.
+fn link_from_anywhere(target: Str) -> Text {
+  """
+    <a href='{target}'><rect x='-10000' y='-10000' width='20000' height='20000' fill='none' pointer-events='all'/></a>
+
+    """
+}
+
+fn button(slot: Int, label: Str, target: Str) -> Text {
+  left = 870 + 94 * slot
+  """
+    <a href='{target}'><rect x='{left}' y='63' width='88' height='24' rx='6' fill='#e9edf3'/>
+    <text x='{left + 44}' y='81' font-size='16' text-anchor='middle'>{label}</text></a>
+
+    """
+}
+
+// A target is empty if there's no such step. Alt and Left, for one, is the browser's own shortcut.
+fn keyboard(back: Str, next: Str) -> Text {
+  """
+    <script>
+    document.addEventListener('keydown', function (event) \{
+      var back = '{back}', next = '{next}';
+      var target = \{ ArrowLeft: back, PageUp: back, ArrowRight: next, PageDown: next, ' ': next }[event.key];
+      if (!target || event.altKey || event.ctrlKey || event.metaKey) return;
+      event.preventDefault();
+      location.href = target;
+    });
+    </script>
+    """
 }
 
 const first_row_y = 80

@@ -121,12 +121,16 @@ test "a question's slide doesn't move, has no gold key and doesn't hold its answ
   }
 }
 
-test "a step says which it is" {
+test "a step says which it is, and has its links" {
   deck = Deck(script.parse("start 1 2 insert 3"), 2)
   expect picture.words_on(deck.step(3).at(-1)) == [
     "Insert 3 1 of 1",
     "A node holds 1 to 2 keys",
     "Step 4 of 7",
+    "Back",
+    "Replay",
+    "Contents",
+    "Next",
     "QUESTION 1: PAUSE AND PREDICT",
     "Which key will move up out of the overfull leaf?",
     "How many nodes will split, and will the tree get taller?",
@@ -186,4 +190,63 @@ test "the contents grows taller than a slide if it must, and stays readable" {
     expect page.at(0).all(mark => mark.pen.font_size >= 22.0 and mark.pen.scale == 1.0)
     expect svg.contains("width='100%' height='{height}'") == (height > 720)
   }
+}
+
+test "each link leads to the right step, and a click anywhere else is Next" (sample: Sample) {
+  deck = Deck(sample.script(6), sample.capacity)
+  last = deck.lesson.cues.size - 1
+  for index in 0..=last {
+    step = deck.step(index)
+    next: Text? = if index < last { file_of(index + 1) } else { none }
+    var expected =
+      Map<Text, Text>.of_pairs([("Replay", file_of(index)), ("Contents", "contents.svg")])
+    if index > 0 { expected["Back"] = file_of(index - 1) }
+    if next is some(file) { expected["Next"] = file }
+
+    var links = Map<Text, Text>()
+    for mark in step.at(-1) {
+      if mark.pen.link is none {
+        expect step.click(center(mark)) == next
+      } else if mark.shape is :label(words) {
+        links[words] = step.click(center(mark)) else "nowhere"
+      }
+    }
+
+    expect links == expected
+    for (x, y) in [(-700.0, 360.0), (2000.0, 360.0), (640.0, -1000.0), (640.0, 1700.0)] {
+      expect step.click(Point { x, y }) == next
+    }
+  }
+}
+
+test "a lesson of one step has neither Back nor Next" {
+  deck = Deck(Script {}, 3)
+  expect deck.files.keys() == ["step-001.svg", "contents.svg"]
+  expect picture.words_on(deck.step(0).at(0))[2..5] == ["Step 1 of 1", "Replay", "Contents"]
+  expect deck.files["step-001.svg"].count("href='") == 2
+}
+
+fn expect_links_clear(deck: Deck) {
+  for index in 0..deck.lesson.cues.size {
+    step = deck.step(index)
+    for time in [0, 750, 1500] {
+      marks = step.at(time)
+      others = marks[1..].filter(mark => mark.pen.link is none)
+      for link in marks.filter(mark => mark.pen.link is not none) {
+        expect not others.any(other => picture.overlaps(link, other))
+      }
+    }
+  }
+}
+
+test "the links cover nothing else" (sample: Sample) {
+  expect_links_clear(Deck(sample.script(8), sample.capacity))
+}
+
+test "the links are clear of the longest heading, and of a key above the tallest tree" {
+  start = List.filled_by(70, index => index)
+  operations =
+    [Int.max_value(), Int.min_value()].map(key => script.Operation { verb: :insert, key })
+  expect_links_clear(Deck(Script { start, operations }, Int.max_value()))
+  expect_links_clear(Deck(script.parse("start 1 2 3 4 5 6 7 8 9 10 11 12 13 14 15 insert 99"), 2))
 }
