@@ -63,7 +63,7 @@ fn run(options: Options) {
     }
 
     io.save_or_print(options.out?.path(), add => add(svg))
-    if options.out is not none { io.write_stdout(sheet.write(board, lesson)) }
+    if options.out is not none { io.write_stdout(sheet.write(board, lesson, :animation)) }
   } catch io.Error(e) {
     fail Failure.write_failed("{e}")
   }

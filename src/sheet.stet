@@ -4,14 +4,21 @@ import ./figure { Figure }
 import ./storyboard { Scene, Storyboard }
 import ./timeline { Timeline }
 
-pub fn write(board: Storyboard, lesson: Timeline) -> Text {
+// What the handout goes with.
+pub type Medium = animation | steps
+
+pub fn write(board: Storyboard, lesson: Timeline, medium: Medium) -> Text {
   var asked = "", answers = ""
-  for cue in lesson.cues {
+  for index, cue in lesson.cues {
     match cue.voice {
       :narration => {}
       :question(number) => {
-        chapter = lesson.chapter_of(cue)
-        asked.add("\n{number}. {chapter.title} (at {clock(cue.span.begin)})\n\n")
+        place = match medium {
+          :animation => "at {clock(cue.span.begin)}"
+          :steps => "step {index + 1}"
+        }
+
+        asked.add("\n{number}. {lesson.chapter_of(cue).title} ({place})\n\n")
         for row in rows(cue.scene) { asked.add("     {row}\n") }
         asked.add("\n   {cue.text.replace("? ", "?\n   ")}\n")
       }
@@ -19,7 +26,12 @@ pub fn write(board: Storyboard, lesson: Timeline) -> Text {
     }
   }
 
-  length = "The animation takes {clock(lesson.length())}."
+  length: Text = match medium {
+    :animation => "The animation takes {clock(lesson.length())}."
+    :steps if lesson.cues.size == 1 => "The lesson has 1 step."
+    :steps => "The lesson has {lesson.cues.size} steps."
+  }
+
   if asked.is_empty() { return "{length} It has no questions.\n" }
   "{length} {captions.rules(board.capacity)}, and * marks the one to repair.\n"
     + "{asked}\nAnswers\n{answers}"

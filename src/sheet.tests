@@ -2,9 +2,9 @@ import ./questions
 import ./samples { Sample }
 import ./script
 
-fn sheet_for(text: Str) -> Text {
+fn sheet_for(text: Str, medium: Medium = :animation) -> Text {
   board = storyboard.stage(script.parse(text), 2)
-  write(board, timeline.schedule(board, questions.pose(board, 3), 100, 10))
+  write(board, timeline.schedule(board, questions.pose(board, 3), 100, 10), medium)
 }
 
 test "the sheet has each question with its tree and time, and then the answers" {
@@ -37,6 +37,11 @@ test "the sheet has each question with its tree and time, and then the answers" 
 }
 
 expect sheet_for("insert 1") == "The animation takes 0:08. It has no questions.\n"
+expect sheet_for("", :steps) == "The lesson has 1 step. It has no questions.\n"
+
+expect sheet_for("search {"1 ".repeat(999)}", :steps)
+  == "The lesson has 1000 steps. It has no questions.\n"
+
 expect clock(3_725_999) == "62:05"
 
 // The nodes at each depth, from left to right. One that's overfull or short has a star.
@@ -75,6 +80,15 @@ test "the sheet has the same questions, trees and answers as the animation" (sam
   if not quiz.is_empty() { expected.push("Answers") }
   for index, question in quiz { expected.push("{index + 1}. {question.answer}") }
 
-  (_, body) = write(board, lesson).cut('\n')
+  (_, body) = write(board, lesson, :animation).cut('\n')
   expect (body else "").words().list().join(" ") == expected.join(" ")
+}
+
+test "the sheet for steps differs only in giving steps for times" {
+  list = "start 1 2 3 4 5 6 insert 7 delete 1"
+  expect sheet_for(list, :steps)
+    == sheet_for(list)
+      .replace("The animation takes 1:35.", "The lesson has 23 steps.")
+      .replace("(at 0:11)", "(step 5)")
+      .replace("(at 0:53)", "(step 15)")
 }
