@@ -1,4 +1,5 @@
 import cli
+import file_details
 import io
 import system
 import ./btree
@@ -6,8 +7,9 @@ import ./questions
 import ./script
 import ./sheet
 import ./slide
-import ./storyboard
-import ./timeline
+import ./steps
+import ./storyboard { Storyboard }
+import ./timeline { Timeline }
 
 // Makes an animated SVG of the B-tree operations that are listed in FILE, or on standard input.
 // A list looks like this: start 10 20 30, insert 40 50, delete 20, search 30
@@ -15,16 +17,22 @@ data Options {
   file: cli.File?,
   capacity: btree.Capacity,           // the most keys that a node may hold
   out: cli.File?,                     // save the SVG here, and print the questions as a handout
+  steps: cli.File?,                   // save slides to click through here, and print the handout
   questions: questions.Count = 3,     // the most questions to ask
   pause: timeline.PauseSeconds = 12,  // how many seconds each question waits
   speed: timeline.Speed = 100,        // a percentage of the normal speed
-}
+} where out is none or steps is none, "--steps can't be used with --out"
 
 Options is cli.Cli {
-  file as "FILE", capacity as "-c --capacity", out as "-o --out"
+  file as "FILE", capacity as "-c --capacity", out as "-o --out", steps as "--steps DIR"
 }
 
-type Failure = bad_script(Text) | out_is_list | read_failed(Text) | write_failed(Text)
+type Failure =
+  | bad_script(Text)
+  | out_is_list
+  | not_slides(paths: List<Text>)
+  | read_failed(Text)
+  | write_failed(Text)
 
 // The list of operations, and the file that holds it, unless it was piped in.
 data Input { bytes: List<u8>, source: io.Stat? }
@@ -50,20 +58,63 @@ fn Input.parse(self) -> script.Script {
   script.parse(text) catch mistake { fail Failure.bad_script(mistake.message()) }
 }
 
+fn save_animation(out: cli.File?, input: Input, board: Storyboard, lesson: Timeline) {
+  svg = slide.draw(board, lesson)
+  if out is some(file) and would_overwrite_list(file.path(), input) { fail Failure.out_is_list }
+  io.save_or_print(out?.path(), add => add(svg))
+  if out is not none { io.write_stdout(sheet.write(board, lesson, :animation)) }
+}
+
+// Whether the name is free, or is that of a plain file with the mark. This follows no link.
+fn is_replaceable(folder: io.Folder, name: Str) -> Bool {
+  existing = folder.stat(name) else return true
+  if existing.kind != :file { return false }
+  steps.has_mark(folder.read(name) catch e { fail Failure.read_failed("{e}") })
+}
+
+fn refuse_others_files(folder: io.Folder, names: [Text]) {
+  others = names.filter(name => not is_replaceable(folder, name))
+  if not others.is_empty() {
+    fail Failure.not_slides(others.map(name => folder.name_of(name)))
+  }
+}
+
+fn save_steps(path: Path, board: Storyboard, lesson: Timeline) {
+  file_details.make_folder(path, 0o777) catch io.Error { reason: :exists, .. } {}
+  folder = io.Folder.open_to_edit(path)
+  _lock = folder.lock()
+
+  // The new names are looked up too, since on some disks contents.svg would replace Contents.svg.
+  names = steps.file_names(lesson)
+  wanted = Set.of(names)
+  left_over = folder.list_names().filter(name => steps.is_slide_name(name) and not wanted.has(name))
+  refuse_others_files(folder, names + left_over)
+
+  // A long lesson takes a while to write, so each name is checked again when its turn comes.
+  steps.draw(board, lesson, (name, svg) => {
+    if not is_replaceable(folder, name) { fail Failure.not_slides([folder.name_of(name)]) }
+    folder.save(name, svg)
+  })
+
+  for name in left_over {
+    if not is_replaceable(folder, name) { fail Failure.not_slides([folder.name_of(name)]) }
+    folder.remove(name)
+  }
+}
+
 fn run(options: Options) {
   input = read_input(options.file) catch e { fail Failure.read_failed("{e}") }
   board = storyboard.stage(input.parse(), options.capacity)
   quiz = questions.pose(board, options.questions)
   lesson = timeline.schedule(board, quiz, options.speed, options.pause)
-  svg = slide.draw(board, lesson)
 
   {
-    if options.out is some(out) and would_overwrite_list(out.path(), input) {
-      fail Failure.out_is_list
+    if options.steps is some(folder) {
+      save_steps(folder.path(), board, lesson)
+      io.write_stdout(sheet.write(board, lesson, :steps))
+    } else {
+      save_animation(options.out, input, board, lesson)
     }
-
-    io.save_or_print(options.out?.path(), add => add(svg))
-    if options.out is not none { io.write_stdout(sheet.write(board, lesson, :animation)) }
   } catch io.Error(e) {
     fail Failure.write_failed("{e}")
   }
@@ -79,6 +130,8 @@ fn main() -> u8 {
     return match failure {
       :bad_script(message) => report(1, message)
       :out_is_list => report(2, "--out would overwrite the list of operations")
+      :not_slides(paths) =>
+        report(2, "--steps would replace or remove what it didn't make: {paths.join(", ")}")
       :read_failed(message) => report(2, message)
       :write_failed(message) => report(3, message)
     }

@@ -1,5 +1,5 @@
 // These tests run the real main on a simulated machine.
-import server/scenarios { CommandResult, read_file, run_command, write_file }
+import server/scenarios { CommandResult, main_host, read_file, run_command, write_file }
 import ./picture
 import ./player { Movie }
 import ./script { Operation }
@@ -146,5 +146,149 @@ test "--questions and --capacity reach the slide" with scenarios {
 
     movie = Movie.read(run_command("-c 5", input: lesson).stdout)
     expect picture.Picture.of(movie, 3_600_000).root.shown() == "((1 2) 3 (4 5) 6 (7 8 9 10 11))"
+  })
+}
+
+// Each file that's in the folder, or below it, with what it holds.
+fn files_in(folder: Str) -> Map<Text, List<u8>> {
+  files = main_host().edit_disk(disk => copy disk.files)
+  Map.of_pairs(files.filter_map((path, bytes) => (Text(try path.strip_prefix("{folder}/")), bytes)))
+}
+
+fn names_in(folder: Str) -> List<Text> { files_in(folder).keys().sorted() }
+
+fn has_folder(folder: Str) -> Bool { main_host().edit_disk(disk => disk.is_folder(folder)) }
+
+fn step_names(count: Size) -> List<Text> {
+  List.filled_by(count, index => "step-{(index + 1).zero_pad(3)}.svg")
+}
+
+const tour = "start 10 20 30 40 50 60\ninsert 70 80 90\nsearch 50\ndelete 10 50 60\n"
+const one_split = "start 1 2\ninsert 3\n"
+
+const tour_handout = """
+  The lesson has 56 steps. A node holds 1 to 2 keys, and * marks the one to repair.
+
+  1. Insert 70 (step 5)
+
+            [20 40]
+       [10] [30] [50 60 70]*
+
+     Which key will move up out of the overfull leaf?
+     How many nodes will split, and will the tree get taller?
+
+  2. Delete 10 (step 28)
+
+              [40]
+        [20]        [60 80]
+       []* [30] [50] [70] [90]
+
+     Will the short leaf borrow or merge, and which key will come down into it?
+     How many levels will need repair, and will the tree get shorter?
+     (If either neighbor would do, it uses the left one.)
+
+  3. Delete 60 (step 48)
+
+             [40]
+         [30]     [80]
+       [20] []* [70] [90]
+
+     Will the short leaf borrow or merge, and which key will come down into it?
+     How many levels will need repair, and will the tree get shorter?
+     (If either neighbor would do, it uses the left one.)
+
+  Answers
+  1. 60 moved up. 2 nodes split, and the tree got taller.
+  2. It merged with its right neighbor, and 20 came down. 2 levels needed repair, and the tree kept its height.
+  3. It merged with its left neighbor, and 30 came down. 2 levels needed repair, and the tree got shorter.
+
+  """
+
+const one_split_handout = """
+  The lesson has 7 steps. A node holds 1 to 2 keys, and * marks the one to repair.
+
+  1. Insert 3 (step 4)
+
+       [1 2 3]*
+
+     Which key will move up out of the overfull leaf?
+     How many nodes will split, and will the tree get taller?
+
+  Answers
+  1. 2 moved up. 1 node split, and the tree got taller.
+
+  """
+
+test "--steps saves a lesson's slides, and a shorter lesson then takes their place" with scenarios {
+  with_tool(() => {
+    write_file("talk/lesson.txt", tour)
+    expect run_command("-c 2 --steps talk talk/lesson.txt")
+      == CommandResult { stdout: tour_handout }
+    expect names_in("talk") == ["contents.svg", "lesson.txt"] + step_names(56)
+
+    expect run_command("-c 2 --steps talk", input: one_split)
+      == CommandResult { stdout: one_split_handout }
+    expect names_in("talk") == ["contents.svg", "lesson.txt"] + step_names(7)
+    expect read_file("talk/lesson.txt") == tour
+    expect step_names(7).all(name => (read_file("talk/{name}") else "").contains(" of 7<"))
+
+    expect run_command("-c 2 talk/step-008.svg") == CommandResult {
+      exit_code: 2,
+      stderr: "rebalance: \"talk/step-008.svg\": no such file or folder\n",
+    }
+  })
+}
+
+test "--steps makes a missing folder, but not its parent" with scenarios {
+  with_tool(() => {
+    options = "-c 2 --steps new --questions 0 --speed 300 --pause 60"
+    expect run_command(options, input: "start 10 20 30 40\ndelete 10\nsearch 25\n")
+      == CommandResult { stdout: "The lesson has 9 steps. It has no questions.\n" }
+    expect run_command("-c 3 --steps new", input: "# nothing yet\n")
+      == CommandResult { stdout: "The lesson has 1 step. It has no questions.\n" }
+    expect names_in("new") == ["contents.svg", "step-001.svg"]
+
+    failed = run_command("-c 2 --steps missing/talk", input: one_split)
+    expect failed.exit_code == 3 and failed.stdout == "" and failed.stderr.contains("missing")
+    expect not has_folder("missing")
+    expect run_command("-c 2 --steps in", input: one_split).exit_code == 3
+    expect read_file("in") == "insert 1 2\n"
+  })
+}
+
+test "--steps names a drawing that has a slide's name, and changes nothing" with scenarios {
+  with_tool(() => {
+    drawing = "<svg xmlns='http://www.w3.org/2000/svg'><title>My own drawing</title></svg>\n"
+    write_file("talk/step-40.svg", drawing)
+    expect run_command("-c 2 --steps talk", input: one_split) == CommandResult {
+      exit_code: 2,
+      stderr: "rebalance: --steps would replace or remove what it didn't make: talk/step-40.svg\n",
+    }
+
+    expect names_in("talk") == ["step-40.svg"] and read_file("talk/step-40.svg") == drawing
+  })
+}
+
+test "--steps with --out, or with a mistake in the list, creates nothing" with scenarios {
+  with_tool(() => {
+    for list in [one_split, "insert x"] {
+      refused = run_command("-c 2 --steps talk --out talk.svg", input: list)
+      expect refused.exit_code == 2 and refused.stdout == "" and refused.stderr.contains("--steps")
+    }
+
+    expect run_command("-c 2 --steps talk", input: "insert x").exit_code == 1
+    expect not has_folder("talk") and read_file("talk.svg") is none
+  })
+}
+
+test "--speed paces a step's move, and --pause changes nothing" with scenarios {
+  with_tool(() => {
+    plain = run_command("-c 2 --steps plain", input: one_split)
+    expect run_command("-c 2 --steps paused --pause 99", input: one_split) == plain
+    expect files_in("paused") == files_in("plain")
+
+    expect run_command("-c 2 --steps quick --speed 300", input: one_split) == plain
+    expect Movie.read(read_file("plain/step-005.svg") else "").end() == 1500
+    expect Movie.read(read_file("quick/step-005.svg") else "").end() == 500
   })
 }

@@ -71,6 +71,7 @@ pub fn Movie.read(svg: Str, height: Int = 720) -> Movie {
   var open: List<Element> = [Element { name: "document" }]
   for piece in svg.split('<') {
     (tag, some(text)) = piece.cut('>') else continue
+    if tag.starts_with("!--") and tag.ends_with("--") { continue }
     if not tag.starts_with("/") { open.push(read_tag(tag.trim_suffix("/"))) }
     if tag.starts_with("/") or tag.ends_with("/") {
       element = open.remove(open.size - 1)

@@ -8,8 +8,25 @@ import ./timeline { Chapter, Timeline }
 
 const contents_name = "contents.svg"
 
+// Changing this would make the slides of earlier versions look like someone else's files.
+const own_mark = "<!-- rebalance: generated slide -->"
+
+// An editor may have moved the mark, so it counts wherever it is.
+pub fn has_mark(file: [u8]) -> Bool { file.contains(own_mark) }
+
+pub fn is_slide_name(name: Str) -> Bool {
+  if name == contents_name { return true }
+  digits = name.strip_prefix("step-")?.strip_suffix(".svg") else return false
+  not digits.is_empty() and digits.bytes.all(byte => byte.is_digit())
+}
+
 fn step_name(number: Int, count: Size) -> Text {
   "step-{number.zero_pad(max(3, "{count}".size))}.svg"
+}
+
+pub fn file_names(lesson: Timeline) -> List<Text> {
+  count = lesson.cues.size
+  List.filled_by(count, index => step_name(index + 1, count)) + [contents_name]
 }
 
 // Passes each file's name and SVG to `save` in turn, since together they may not fit in memory.
@@ -27,7 +44,7 @@ pub fn draw<E>(board: Storyboard, lesson: Timeline, save: fn(Str, Str) fails E) 
       heading,
       sprites,
       slide.caption(cue),
-      controls(index + 1, count),
+      "{controls(index + 1, count)}\n{own_mark}",
     )
     save(step_name(index + 1, count), svg)
   }
@@ -103,7 +120,8 @@ fn contents(lesson: Timeline) -> Text {
     <title>Contents</title>
     <rect width='1280' height='{height}' fill='#fcfcfa'/>
     <text x='40' y='54' font-size='34' font-weight='bold'>Contents</text>
-    {rows}</svg>
+    {rows}{own_mark}
+    </svg>
 
     """
 }

@@ -13,6 +13,23 @@ test step_name {
   42, 10_000 => "step-00042.svg"
 }
 
+test is_slide_name {
+  "contents.svg"                     => true
+  "step-0.svg"                       => true
+  "step-40.svg"                      => true
+  "step-99999999999999999999999.svg" => true
+  "step-.svg"                        => false
+  "step--1.svg"                      => false
+  "step-+1.svg"                      => false
+  "step-1a.svg"                      => false
+  "step-\u{663}.svg"                 => false
+  "Step-001.svg"                     => false
+  "step-001.SVG"                     => false
+  "step-001.svg.bak"                 => false
+  "my-step-001.svg"                  => false
+  "contents.svg~"                    => false
+}
+
 // One lesson, drawn both ways.
 data Deck { lesson: Timeline, animation: Text, files: Map<Text, Text> }
 
@@ -249,4 +266,11 @@ test "the links are clear of the longest heading, and of a key above the tallest
     [Int.max_value(), Int.min_value()].map(key => script.Operation { verb: :insert, key })
   expect_links_clear(Deck(Script { start, operations }, Int.max_value()))
   expect_links_clear(Deck(script.parse("start 1 2 3 4 5 6 7 8 9 10 11 12 13 14 15 insert 99"), 2))
+}
+
+test "every file has a slide's name and the mark, and the animation has no mark" (sample: Sample) {
+  deck = Deck(sample.script(5), sample.capacity)
+  expect deck.files.keys() == file_names(deck.lesson)
+  expect deck.files.all((name, svg) => is_slide_name(name) and has_mark(svg))
+  expect not has_mark(deck.animation)
 }
