@@ -80,7 +80,11 @@ fn refuse_others_files(folder: io.Folder, names: [Text]) {
 }
 
 fn save_steps(path: Path, board: Storyboard, lesson: Timeline) {
-  file_details.make_folder(path, 0o777) catch io.Error { reason: :exists, .. } {}
+  if not io.exists(path) {
+    // Another run may get there first.
+    file_details.make_folder(path, 0o777) catch io.Error { reason: :exists, .. } {}
+  }
+
   folder = io.Folder.open_to_edit(path)
   _lock = folder.lock()
 

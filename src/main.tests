@@ -292,3 +292,11 @@ test "--speed paces a step's move, and --pause changes nothing" with scenarios {
     expect Movie.read(read_file("quick/step-005.svg") else "").end() == 500
   })
 }
+
+test "--steps can be the working folder" with scenarios {
+  with_tool(() => {
+    expect run_command("-c 2 --steps .", input: one_split)
+      == CommandResult { stdout: one_split_handout }
+    expect read_file("step-007.svg") is not none and read_file("in") == "insert 1 2\n"
+  })
+}
