@@ -300,3 +300,121 @@ test "--steps can be the working folder" with scenarios {
     expect read_file("step-007.svg") is not none and read_file("in") == "insert 1 2\n"
   })
 }
+
+// The first four are slides' names, and a lesson of two steps uses the first two.
+table Place | file: Str          | is_slide: Bool {
+  contents  | "contents.svg"     | true
+  reused    | "step-002.svg"     | true
+  later     | "step-003.svg"     | true
+  unpadded  | "step-2.svg"       | true
+  backup    | "step-002.svg.bak" | false
+  lettered  | "step-002a.svg"    | false
+  capital   | "Contents.svg"     | false
+  below     | "old/step-003.svg" | false
+}
+
+table Holding | has_mark: Bool {
+  slide       | true
+  edited      | true
+  unmarked    | false
+  animation   | false
+  empty       | false
+  binary      | false
+}
+
+fn bytes_for(holding: Holding, slide: Str) -> List<u8> {
+  match holding {
+    :slide => copy slide.bytes
+    :edited => concat(["<?xml version='1.0'?>\r\n", slide.replace("'", "\"").replace("\n", "\r\n")])
+    :unmarked => copy slide.lines().filter(line => not line.starts_with("<!--")).join("\n").bytes
+    :animation => copy run_command("-c 2 in").stdout.bytes
+    :empty => []
+    :binary => [0xff, 0, 0xfe]
+  }
+}
+
+test "a run leaves its own slides and all that has another name, or else changes nothing" (
+  planted: Map<Place, Holding>,
+) with scenarios {
+  with_tool(() => {
+    _ = run_command("-c 2 --steps old", input: "start 5")
+    _ = run_command("-c 2 --steps fresh", input: "search 1")
+    var expected = files_in("fresh"), strangers = List<Str>()
+    for place, holding in planted {
+      bytes = bytes_for(holding, read_file("old/step-001.svg") else panic("it was just saved"))
+      write_file("talk/{place.file}", bytes)
+      if not place.is_slide { expected[place.file] = bytes }
+      if place.is_slide and not holding.has_mark { strangers.push(place.file) }
+    }
+
+    before = files_in("talk")
+    outcome = run_command("-c 2 --steps talk", input: "search 1")
+    if strangers.is_empty() {
+      expect outcome.exit_code == 0 and files_in("talk") == expected
+    } else {
+      expect outcome.exit_code == 2 and outcome.stdout == "" and files_in("talk") == before
+      expect strangers.all(name => outcome.stderr.contains("talk/{name}"))
+    }
+  })
+}
+
+test "on a disk that ignores case, her Contents.svg isn't replaced" with scenarios {
+  with_tool(() => {
+    main_host().edit_disk(disk => disk.ignores_case = true)
+    write_file("talk/Contents.svg", "hers")
+    expect run_command("-c 2 --steps talk in").exit_code == 2
+    expect names_in("talk") == ["Contents.svg"] and read_file("talk/Contents.svg") == "hers"
+  })
+}
+
+test "a slide that can't be read gives 2, and a folder that can't be written gives 3"
+    with scenarios {
+  with_tool(() => {
+    _ = run_command("-c 2 --steps talk", input: one_split)
+    before = files_in("talk")
+    main_host().run_function(() => file_details.chmod("talk/step-007.svg", 0o200))
+    unread = run_command("-c 2 --steps talk in")
+    expect unread.exit_code == 2 and unread.stderr.contains("step-007.svg")
+    main_host().run_function(() => file_details.chmod("talk/step-007.svg", 0o644))
+
+    // This refuses even to look the name up, as a folder that she may not enter would.
+    main_host().edit_disk(disk => disk.denied = ["talk/step-007.svg"])
+    expect run_command("-c 2 --steps talk in").exit_code == 3
+
+    main_host().edit_disk(disk => {
+      disk.denied = []
+      disk.free_bytes = 0
+    })
+
+    unwritten = run_command("-c 2 --steps talk in")
+    expect unwritten.exit_code == 3 and unwritten.stdout == "" and files_in("talk") == before
+  })
+}
+
+test "two runs on one folder leave the slides of one lesson" with scenarios {
+  with_tool(() => {
+    scenarios.check_concurrent(
+      "-c 2 --steps talk",
+      "-c 3 --steps talk",
+      first_input: "search 1",
+      second_input: "start 5",
+    )
+  })
+}
+
+test "a run that's cut short loses nothing of hers, and the next one puts the slides right"
+    with scenarios {
+  with_tool(() => {
+    write_file("talk/notes.txt", "hers")
+    _ = run_command("-c 2 --steps talk", input: "search 1")
+    _ = run_command("-c 3 --steps fresh", input: "start 5")
+    var expected = files_in("fresh")
+    expected["notes.txt"] = copy "hers".bytes
+
+    if simulate(() => run_command("-c 3 --steps talk", input: "start 5")).exit_code != 0 {
+      expect run_command("-c 3 --steps talk", input: "start 5").exit_code == 0
+    }
+
+    expect files_in("talk") == expected
+  })
+}
