@@ -67,6 +67,12 @@ fn save_animation(out: cli.File?, input: Input, board: Storyboard, lesson: Timel
 
 // Whether the name is free, or is that of a plain file with the mark. This follows no link.
 fn is_replaceable(folder: io.Folder, name: Str) -> Bool {
+  claim if succeeds and result {
+    io.Folder.stat(_, name) returned none
+      or (any io.Folder.stat(_, seen) returned some(found) { seen == name and found.kind == :file }
+        and any io.Folder.read(_, seen) returned bytes { seen == name and steps.has_mark(bytes) })
+  }
+
   existing = folder.stat(name) else return true
   if existing.kind != :file { return false }
   steps.has_mark(folder.read(name) catch e { fail Failure.read_failed("{e}") })
@@ -80,6 +86,25 @@ fn refuse_others_files(folder: io.Folder, names: [Text]) {
 }
 
 fn save_steps(path: Path, board: Storyboard, lesson: Timeline) {
+  // Nothing is replaced or removed until the whole folder has passed, and then that very name has.
+  claim before io.Folder.save(_, name) {
+    refuse_others_files returned _ and last is_replaceable(_, name) returned true
+  }
+
+  claim before io.Folder.remove(_, name) {
+    refuse_others_files returned _ and last is_replaceable(_, name) returned true
+  }
+
+  claim before io.Folder.remove(_, name) { steps.is_slide_name(name) }
+  claim never uses files except [
+    files.read,
+    file_details.make_folder,
+    io.Folder.open_to_edit,
+    io.Folder.lock,
+    io.Folder.save,
+    io.Folder.remove,
+  ]
+
   if not io.exists(path) {
     // Another run may get there first.
     file_details.make_folder(path, 0o777) catch io.Error { reason: :exists, .. } {}
@@ -107,6 +132,8 @@ fn save_steps(path: Path, board: Storyboard, lesson: Timeline) {
 }
 
 fn run(options: Options) {
+  claim before save_steps(_, _, _) { Input.parse returned _ and options.out is none }
+
   input = read_input(options.file) catch e { fail Failure.read_failed("{e}") }
   board = storyboard.stage(input.parse(), options.capacity)
   quiz = questions.pose(board, options.questions)
