@@ -65,4 +65,5 @@ None.
 - `--steps` with `--out` is refused with 2, before the list is read. Neither that nor a mistake in
   the list creates or changes anything.
 - Runs on the same folder take turns. One that fails or is killed as it writes may leave whole
-  slides of both lessons, which the next run puts right.
+  slides of both lessons, which the next run puts right. A kill may also leave one hidden,
+  unfinished file, which goes when that slide is next saved.

@@ -2,11 +2,13 @@
 
 Animates insertions, deletions and searches in a B-tree, for a lecture. It writes one captioned SVG
 that plays in a browser. Each split, borrow and merge is broken into scenes that carry one key at a
-time, and at the most eventful operations it pauses to ask the class what will happen.
+time, and at the most eventful operations it pauses to ask the class what will happen. It can also
+save the lesson as slides to click through.
 
     stet build    # writes tmp/main
     tmp/main --capacity 2 examples/tour.txt --out tmp/tour.svg
     echo 'insert 5 9 3 7 1, delete 9 7' | tmp/main -c 3 --speed 150 > tmp/quick.svg
+    tmp/main -c 2 examples/tour.txt --steps tmp/tour    # then open tmp/tour/step-001.svg
 
 With `--out`, it also prints the questions as a handout, with their times and an answer key.
 
@@ -14,6 +16,7 @@ With `--out`, it also prints the questions as a handout, with their times and an
 |-|-|
 | `-c`, `--capacity N` | The most keys that a node may hold, 2 or more. This is required. |
 | `-o`, `--out FILE` | Where to save the SVG. Without it, the SVG is printed. |
+| `--steps DIR` | Save slides in this folder, in place of the animation. It can't go with `--out`. |
 | `--questions N` | The most questions to ask. The default is 3. |
 | `--pause N` | How many seconds a question waits, from 1 to 3600. The default is 12. |
 | `--speed N` | A percentage of the normal speed, from 10 to 1000. |
@@ -28,6 +31,31 @@ A gold key is the one to watch. A red node needs repair, a green one is helping 
 repaired, and blue marks the path of a search, or a branch that changes parents. The whole tree is
 scaled to fit a 16:9 slide, so it reads best with up to about 40 keys. The file grows with the
 square of the lesson: 45 operations make 0.3 MB, 200 insertions make 4 MB, and 1,500 make 140 MB.
+
+## Going step by step
+`--steps DIR` saves the opening, each scene, each question and each answer as `step-001.svg` onward,
+and prints the handout with step numbers for times. A step plays its move once, and then waits.
+`--speed` paces the move, and `--pause` changes nothing. A viewer that can't animate shows the step
+at rest, so each file is also a still.
+
+| To go | Click | Or press |
+|-|-|-|
+| on | Next, or anywhere that isn't a link | Right, Space or Page Down |
+| back | Back | Left or Page Up |
+| through the move again | Replay | |
+| to any operation | Contents, which marks those that have a question | |
+
+The folder can be moved, and its links still work. It's made if it's missing, but its parent has to
+exist. Another run replaces the earlier slides and removes those left over. A slide's name is
+`contents.svg`, or `step-`, digits and `.svg`, and nothing with another name is touched.
+
+Each slide has the mark `<!-- rebalance: generated slide -->`. **A slide that you edit by hand is
+replaced, or removed, while it keeps the mark.** To keep your edit, save it under another kind of
+name. If anything has a slide's name and isn't a plain file with the mark, the program names it,
+changes nothing and exits with 2.
+
+Every slide holds the whole tree, so a folder is much larger than the animation: 45 insertions make
+3 MB, 200 make 55 MB, and 1,500 make 3.8 GB.
 
 ## What's proved
 Of the tree, for every capacity and every list of operations:
@@ -53,6 +81,14 @@ out is only tested, and so is that they never make the step panic.
 - Picking questions takes as many as it can of those wanted, and passes over no operation that
   scored higher.
 
+Of the folder that's given to `--steps`:
+- Nothing is saved or removed there unless the latest look at that name found nothing, or a plain
+  file with the mark. Only a slide's name is ever removed.
+- The folder isn't made or opened if the list has a mistake, or if `--out` is given too.
+
+What counts as the mark or as a slide's name is only tested. So is that a refusal comes before any
+change. Another program could still put a file there in the instant between a look and its save.
+
 ## What's checked on every run
 Each scene of an operation holds each stored key exactly once, and its last scene is the proved
 tree. If either failed, the program would stop without writing anything.
@@ -70,6 +106,12 @@ tree. If either failed, the program would stop without writing anything.
   The player is the tests' own, and not a browser. It leaves out easing, and estimates how wide text
   is. Nothing checks that a moving key stays clear of the others. One that passes a row often
   crosses a key there, and sometimes goes behind it for a moment.
+- The steps. In generated lessons, the same player finds that each step paints what the animation
+  does, starts where the last one rested, and rests as its still shows, with each stored key once.
+  Its file has no later words or keys, and a question's has no answer. Every link leads to the right
+  step and covers nothing. One lesson is also clicked through in Chromium, by mouse and keyboard. No
+  other browser has been tried.
+- That a run leaves just its own lesson's slides, even beside another run or after one that failed.
 - That a whole scene moves unaffected branches as little as it can. In generated lessons, no leaves
   could be nudged so that unaffected keys move less, and a parent stops as soon as it may.
 - That the questions are at the most eventful operations, and their answers are what then happens.
