@@ -1,7 +1,10 @@
 # Notes
 
 ## Open questions
-None.
+- With `--neighbor right`, should a short node merge with its right neighbor when only its left one
+  can spare a key? The ticket says that it "turns to the right one, both to borrow and to merge",
+  but SPEC.md and rule 3 forbid that merge. So it borrows from the left, which mirrors `left` and
+  fits the hint "If either neighbor would do". A book that never looks left gets another tree there.
 
 ## Rules that must always hold
 1. After every operation the keys are in order, and they're the ones that were inserted and not
@@ -25,8 +28,12 @@ None.
   of that, rounded down.
 - A node splits once it overflows, and not on the way down.
 - A split sends up the middle key, or the lower of two middle keys.
-- A short node's neighbors are the nodes beside it under the same parent. It borrows from the left
-  one if both can spare a key, and merges with the left one if it has both.
+- A short node's neighbors are the nodes beside it under the same parent. If it has two, it
+  borrows from the one that `--neighbor` names if both can spare a key, and merges with that one if
+  neither can. That holds at every level, and the default is `left`.
+- The hint in a deletion's question names `--neighbor`'s side, even if the leaf has no neighbor
+  there. A caption or an answer that names a side names the one that's used.
+- A `--neighbor` other than `left` or `right` is refused with 2, and nothing is created or changed.
 - A deleted key above the leaves is always replaced by its predecessor.
 - Inserting a stored key, or deleting one that isn't stored, is shown as a search that changes
   nothing.
