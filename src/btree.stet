@@ -101,29 +101,31 @@ spec fn has_lender(parent: Node, index: Int, capacity: Int) -> Bool {
 }
 
 // A short child borrows whenever a neighbor can spare a key, and merges only otherwise. Either way
-// it prefers its left neighbor.
-spec fn repair_due(parent: Node, index: Int, capacity: Int) -> Repair {
+// it uses the neighbor on the preferred side if that one will do.
+spec fn repair_due(parent: Node, index: Int, capacity: Int, preferred: Side) -> Repair {
+  first_choice = if preferred == :left { index - 1 } else { index + 1 }
+  other_side: Side = if preferred == :left { :right } else { :left }
+  is_there = 0 <= first_choice < parent.children.size
   if not has_lender(parent, index, capacity) {
-    return :merge(if index > 0 { :left } else { :right })
+    return :merge(if is_there { preferred } else { other_side })
   }
 
-  is_left_able =
-    0 < index <= parent.children.size and parent.children[index - 1].keys.size > capacity / 2
-  :borrow(if is_left_able { :left } else { :right })
+  is_able = is_there and parent.children[first_choice].keys.size > capacity / 2
+  :borrow(if is_able { preferred } else { other_side })
 }
 
 // The repairs that deleting a key calls for, from the leaf up, going by the tree before it's
 // deleted.
-spec fn repairs_due(node: Node, key: Int, capacity: Int) -> [Repair] {
+spec fn repairs_due(node: Node, key: Int, capacity: Int, preferred: Side) -> [Repair] {
   index = node.keys.find_where(stored => stored >= key) else node.keys.size
   if index >= node.children.size { return [] }
 
   // If the key is here, it's the predecessor that leaves the child.
   child = node.children[index]
   taken = if node.keys.get(index) == key { in_order(child).last() else key } else { key }
-  below = repairs_due(child, taken, capacity)
+  below = repairs_due(child, taken, capacity, preferred)
   is_short = loses_key(child, taken, below) and child.keys.size - 1 < capacity / 2
-  if is_short { below + [repair_due(node, index, capacity)] } else { below }
+  if is_short { below + [repair_due(node, index, capacity, preferred)] } else { below }
 }
 
 // A leaf loses a key if it held the deleted one, and any other node if two of its children merge.
@@ -166,16 +168,17 @@ pub fn Tree.insert(edit self, key: Int) -> List<Repair> {
 }
 
 // Does nothing if the key isn't stored. A key above the leaves is replaced by its predecessor.
-pub fn Tree.delete(edit self, key: Int) -> List<Repair> {
+// If either neighbor would do, a short node uses the one on the `preferred` side.
+pub fn Tree.delete(edit self, key: Int, preferred: Side) -> List<Repair> {
   claim in_order(@root) == without_key(in_order(old @root), key) and @capacity == old @capacity
-  claim result == repairs_due(old @root, key, @capacity)
+  claim result == repairs_due(old @root, key, @capacity, preferred)
 
   // No node is lost except by one of those merges, or as an emptied root.
   claim 0 <= height(old @root) - height(@root) <= 1
   claim node_count(old @root) - node_count(@root)
     == merge_count(result) + height(old @root) - height(@root)
 
-  repairs = @root.delete(key, @capacity)
+  repairs = @root.delete(key, @capacity, preferred)
   if @root.keys.is_empty() and not @root.is_leaf() { @root = @root.children.remove(0) }
   repairs
 }
@@ -231,7 +234,7 @@ fn Node.insert(edit self, key: Int, capacity: Capacity) -> List<Repair> {
 }
 
 // This may leave the node itself short, for its parent to repair.
-fn Node.delete(edit self, key: Int, capacity: Capacity) -> List<Repair> {
+fn Node.delete(edit self, key: Int, capacity: Capacity, preferred: Side) -> List<Repair> {
   proved require is_ascending(in_order(self))
   proved require is_balanced(self), is_filled_below(self, capacity)
   proved require @is_leaf() or @keys.size > 0
@@ -239,7 +242,7 @@ fn Node.delete(edit self, key: Int, capacity: Capacity) -> List<Repair> {
   claim is_filled_below(self, capacity)
   claim old @keys.size - 1 <= @keys.size <= old @keys.size
   claim in_order(self) == without_key(in_order(old self), key)
-  claim result == repairs_due(old self, key, capacity) and result.size <= height(self)
+  claim result == repairs_due(old self, key, capacity, preferred) and result.size <= height(self)
   claim (@keys.size < old @keys.size) == loses_key(old self, key, result)
   claim node_count(self) == node_count(old self) - merge_count(result)
 
@@ -257,9 +260,12 @@ fn Node.delete(edit self, key: Int, capacity: Capacity) -> List<Repair> {
 
   proof filled_is_never_empty(@children[slot], capacity)
   if is_here { @keys[slot] = @children[slot].largest_key() }
-  var repairs = @children[slot].delete(if is_here { @keys[slot] } else { key }, capacity)
+  var repairs = @children[slot].delete(if is_here { @keys[slot] } else { key }, capacity, preferred)
   proof around_child(self, slot)
-  if @children[slot].keys.size < min_keys(capacity) { repairs.push(@refill_child(slot, capacity)) }
+  if @children[slot].keys.size < min_keys(capacity) {
+    repairs.push(@refill_child(slot, capacity, preferred))
+  }
+
   repairs
 }
 
@@ -275,7 +281,7 @@ fn Node.can_spare(self, capacity: Capacity) -> Bool { @keys.size > min_keys(capa
 
 // Repairs a child that's one key short. Borrowing comes to the same as joining the two nodes and
 // dividing them again one key further along.
-fn Node.refill_child(edit self, index: Size, capacity: Capacity) -> Repair {
+fn Node.refill_child(edit self, index: Size, capacity: Capacity, preferred: Side) -> Repair {
   proved require is_balanced(self), @keys.size > 0, index < @children.size
   proved require @children[index].keys.size == capacity / 2 - 1
   proved require is_filled_below(@children[index], capacity)
@@ -287,24 +293,35 @@ fn Node.refill_child(edit self, index: Size, capacity: Capacity) -> Repair {
   // It borrows whenever a neighbor can spare a key, and merges only otherwise.
   claim (result is :borrow(_)) == has_lender(old self, index, capacity)
   claim (result is :merge(_)) == not has_lender(old self, index, capacity)
-  claim result == repair_due(old self, index, capacity)
+  claim result == repair_due(old self, index, capacity, preferred)
   claim node_count(self) == node_count(old self) - merge_count([result])
 
   // The parent only loses a key if no neighbor could have helped.
   claim @keys.size == old @keys.size - if has_lender(old self, index, capacity) { 0 } else { 1 }
 
+  // It never reports one side and changes the other.
+  claim if result is :borrow(:left) | :merge(:left) {
+    every other in index + 1..old @children.size {
+      @children[other - merge_count([result])] == old @children[other]
+    }
+  } else {
+    every other in 0..index { @children[other] == old @children[other] }
+  }
+
   has_left = index > 0
   has_right = index < @keys.size
-  if has_left and @children[index - 1].can_spare(capacity) {
+  can_left_lend = has_left and @children[index - 1].can_spare(capacity)
+  can_right_lend = has_right and @children[index + 1].can_spare(capacity)
+  if can_left_lend and (preferred == :left or not can_right_lend) {
     kept = @children[index - 1].keys.size - 1
     @join_children(index - 1)
     @split_child(index - 1, kept)
     :borrow(:left)
-  } else if has_right and @children[index + 1].can_spare(capacity) {
+  } else if can_right_lend {
     @join_children(index)
     @split_child(index, min_keys(capacity))
     :borrow(:right)
-  } else if has_left {
+  } else if has_left and (preferred == :left or not has_right) {
     @join_children(index - 1)
     :merge(:left)
   } else {

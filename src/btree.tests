@@ -38,34 +38,65 @@ test "a search gives its route, and where the key is or would go" {
 }
 
 // Deletes 40 from the middle leaf of ((10) 30 (40) 50 (60)), after inserting `extra`.
-fn delete_between(extra: [Int]) -> (List<Repair>, Text) {
+fn delete_between(extra: [Int], preferred: Side) -> (List<Repair>, Text) {
   var tree = tree_of(2, [10, 30, 40, 50, 60])
   for key in extra { _ = tree.insert(key) }
-  repairs = tree.delete(40)
+  repairs = tree.delete(40, preferred)
   (repairs, tree.root.shown())
 }
 
 test "a short node borrows from the left, or else from the right, or else merges" {
-  expect delete_between([20, 70]) == ([:borrow(:left)], "((10) 20 (30) 50 (60 70))")
-  expect delete_between([70]) == ([:borrow(:right)], "((10) 30 (50) 60 (70))")
-  expect delete_between([]) == ([:merge(:left)], "((10 30) 50 (60))")
+  expect delete_between([20, 70], :left) == ([:borrow(:left)], "((10) 20 (30) 50 (60 70))")
+  expect delete_between([70], :left) == ([:borrow(:right)], "((10) 30 (50) 60 (70))")
+  expect delete_between([], :left) == ([:merge(:left)], "((10 30) 50 (60))")
+}
+
+test "one that prefers the right borrows from there, or else from the left, or else merges" {
+  expect delete_between([20, 70], :right) == ([:borrow(:right)], "((10 20) 30 (50) 60 (70))")
+  expect delete_between([20], :right) == ([:borrow(:left)], "((10) 20 (30) 50 (60))")
+  expect delete_between([], :right) == ([:merge(:right)], "((10) 30 (50 60))")
+}
+
+test "a node with one neighbor uses it, whichever side is preferred" {
+  preferred = each(Side.all)
+  var tree = tree_of(2, [10, 20, 30, 40, 50, 35])
+  expect tree.delete(50, preferred) == [:borrow(:left)]
+  expect tree.delete(40, preferred) == [:merge(:left)]
+  expect tree.delete(10, preferred) == [:borrow(:right)]
+  expect tree.delete(20, preferred) == [:merge(:right)]
+}
+
+// Empties the middle one of (20), (60) and (100), above the leaves, after inserting `extra`.
+fn repair_above_leaves(extra: [Int], preferred: Side) -> Repair {
+  var tree = tree_of(2, [10, 20, 30, 40, 50, 60, 70, 80, 90, 100, 110])
+  for key in extra { _ = tree.insert(key) }
+  tree.delete(50, preferred)[1]
+}
+
+test repair_above_leaves {
+  [1, 2, 120, 130], :left  => :borrow(:left)
+  [1, 2, 120, 130], :right => :borrow(:right)
+  [120, 130], :left        => :borrow(:right)
+  [1, 2], :right           => :borrow(:left)
+  [], :left                => :merge(:left)
+  [], :right               => :merge(:right)
 }
 
 test "merges spread up, and an emptied root is dropped" {
   var tree = tree_of(2, [1, 2, 3, 4, 5, 6, 7])
-  expect tree.delete(1) == [:merge(:right), :merge(:right)]
+  expect tree.delete(1, each(Side.all)) == [:merge(:right), :merge(:right)]
   expect tree.root.shown() == "((2 3) 4 (5) 6 (7))"
 }
 
 test "a node above the leaves borrows a branch along with a key" {
   var tree = tree_of(2, [1, 2, 3, 4, 5, 6, 7, 8, 9])
-  expect tree.delete(1) == [:merge(:right), :borrow(:right)]
+  expect tree.delete(1, each(Side.all)) == [:merge(:right), :borrow(:right)]
   expect tree.root.shown() == "(((2 3) 4 (5)) 6 ((7) 8 (9)))"
 }
 
 test "a key above the leaves is replaced by its predecessor" {
   var tree = tree_of(2, [10, 30, 40, 20])
-  expect tree.delete(30) == []
+  expect tree.delete(30, each(Side.all)) == []
   expect tree.root.shown() == "((10) 20 (40))"
 }
 
@@ -100,6 +131,7 @@ type SmallCapacity = Int where 2 <= it <= 7
 
 test "the tree behaves as a set, and is a B-tree after every operation" (
   capacity: SmallCapacity,
+  preferred: Side,
   seed: u64,
 ) {
   var tree = Tree.new(capacity), stored = Set<Int>(), rng = random.new(seed)
@@ -112,13 +144,13 @@ test "the tree behaves as a set, and is a B-tree after every operation" (
       _ = tree.insert(key)
       stored.add(key)
     } else {
-      _ = tree.delete(key)
+      _ = tree.delete(key, preferred)
       _ = stored.swap_remove(key)
     }
 
     expect_b_tree(tree, stored)
   }
 
-  for key in stored { _ = tree.delete(key) }
+  for key in stored { _ = tree.delete(key, preferred) }
   expect tree.root == Node {}
 }

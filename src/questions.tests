@@ -93,7 +93,7 @@ fn outcomes_of(sample: Sample, length: Size) -> List<Outcome> {
   for operation in lesson.operations {
     before = copy tree.root
     if operation.verb == :insert { _ = tree.insert(operation.key) }
-    if operation.verb == :delete { _ = tree.delete(operation.key) }
+    if operation.verb == :delete { _ = tree.delete(operation.key, :left) }
     outcomes.push(outcome_of(operation, before, tree.root))
   }
 

@@ -75,7 +75,7 @@ fn Director.perform(edit self, operation: Operation) -> Act {
     repairs = @tree.insert(key)
     @show_arrival(key, location)
   } else if operation.verb == :delete and location.is_found {
-    repairs = @tree.delete(key)
+    repairs = @tree.delete(key, :left)
     route = @show_removal(key, location)
   }
 
