@@ -14,7 +14,7 @@ fn frames_of(board: storyboard.Storyboard) -> (View, List<Frame>) {
 }
 
 test "a new key waits above the boundary where it belongs, and then takes a cell" {
-  (view, frames) = frames_of(storyboard.stage(script.parse("start 10 30 insert 20"), 3))
+  (view, frames) = frames_of(storyboard.stage(script.parse("start 10 30 insert 20"), 3, :left))
   waiting = frames[1]
   expect waiting[:key(20)].at.x * 2 == waiting[:key(10)].at.x + waiting[:key(30)].at.x
   expect waiting[:key(20)].at.y == view.leaf_y - clearance
@@ -22,20 +22,21 @@ test "a new key waits above the boundary where it belongs, and then takes a cell
 }
 
 test "cells are wide enough for the longest key" {
-  (view, _) = frames_of(storyboard.stage(script.parse("insert 1 -1000000 20"), 3))
+  (view, _) = frames_of(storyboard.stage(script.parse("insert 1 -1000000 20"), 3, :left))
   expect view.stage.cell_width == 16 + 12 * 8
 }
 
 test "a long key that's carried to the edge of the stage stays in view" {
-  (view, frames) =
-    frames_of(storyboard.stage(script.parse("start 1 2 3 4 5 6 7 8 9 insert -1000000000"), 2))
+  (view, frames) = frames_of(
+    storyboard.stage(script.parse("start 1 2 3 4 5 6 7 8 9 insert -1000000000"), 2, :left)
+  )
   for frame in frames[1..] {
     expect frame[:key(-1000000000)].at.x >= view.stage.cell_width / 2
   }
 }
 
 test "everything is in view, and every edge joins two nodes" (sample: Sample) {
-  (view, frames) = frames_of(storyboard.stage(sample.script(20), sample.capacity))
+  (view, frames) = frames_of(storyboard.stage(sample.script(20), sample.capacity, sample.preferred))
   for frame in frames {
     nodes = frame.filter_map((sprite, pose) => if sprite is :node(_) { pose } else { none })
     for sprite, pose in frame {

@@ -1,12 +1,17 @@
-import ./btree { Capacity }
+import ./btree { Capacity, Side }
 import ./samples { Sample }
 import ./script { Script }
 import ./storyboard
 
 const cell = 40
 
-fn lay_out(lesson: Script, capacity: Capacity, min_width: Int) -> (Int, List<Layout>) {
-  figures = storyboard.stage(lesson, capacity).scenes().map(scene => scene.figure)
+fn lay_out(
+  lesson: Script,
+  capacity: Capacity,
+  preferred: Side,
+  min_width: Int,
+) -> (Int, List<Layout>) {
+  figures = storyboard.stage(lesson, capacity, preferred).scenes().map(scene => scene.figure)
   stage = plan(figures, cell, min_width)
   var layouts = List<Layout>(), layout = Layout {}
   for root in figures {
@@ -23,7 +28,7 @@ fn Layout.row(self, level: Int) -> List<(NodeId, Place)> {
 
 // The leaves that end up somewhere else, though they hold what they held at the start.
 fn shifted_leaves(capacity: Capacity, text: Str) -> List<List<Int?>> {
-  (_, layouts) = lay_out(script.parse(text), capacity, 2000)
+  (_, layouts) = lay_out(script.parse(text), capacity, :left, 2000)
   layouts[layouts.size - 1].row(0).filter_map(((id, place)) => {
     before = try layouts[0].places.get(id)
     if before.cells == place.cells and before.left != place.left { place.cells } else { none }
@@ -31,7 +36,7 @@ fn shifted_leaves(capacity: Capacity, text: Str) -> List<List<Int?>> {
 }
 
 test "a search moves nothing" {
-  (_, layouts) = lay_out(script.parse("start 1 2 3 4 5 6 7 8 9 search 1 5 10"), 2, 0)
+  (_, layouts) = lay_out(script.parse("start 1 2 3 4 5 6 7 8 9 search 1 5 10"), 2, :left, 0)
   expect layouts.all(layout => layout == layouts[0])
 }
 
@@ -49,7 +54,7 @@ test "a leaf that needs room pushes the side that has fewer keys" {
 }
 
 test "nodes are on the stage, in order, apart, and over their children" (sample: Sample) {
-  (width, layouts) = lay_out(sample.script(30), sample.capacity, 0)
+  (width, layouts) = lay_out(sample.script(30), sample.capacity, sample.preferred, 0)
   for layout in layouts {
     var free_from = Map<Int, Int>()
     for _, place in layout.places {
@@ -66,7 +71,7 @@ test "nodes are on the stage, in order, apart, and over their children" (sample:
 }
 
 test "an unaffected node only moves if something is in its way" (sample: Sample) {
-  (_, layouts) = lay_out(sample.script(30), sample.capacity, 0)
+  (_, layouts) = lay_out(sample.script(30), sample.capacity, sample.preferred, 0)
   for scene in 1..layouts.size {
     previous = layouts[scene - 1].places
     leaves = layouts[scene].row(0)
@@ -105,7 +110,7 @@ fn disturbance(leaves: [(NodeId, Place)], previous: Layout) -> Int {
 
 // The total is convex, so if any arrangement were better, one of these nudges would be.
 test "no run of leaves could be nudged so that unaffected keys move less" (sample: Sample) {
-  (width, layouts) = lay_out(sample.script(30), sample.capacity, 0)
+  (width, layouts) = lay_out(sample.script(30), sample.capacity, sample.preferred, 0)
   for scene in 1..layouts.size {
     leaves = layouts[scene].row(0)
     least = disturbance(leaves, layouts[scene - 1])
@@ -130,7 +135,7 @@ fn has_room(row: [(NodeId, Place)], width: Int) -> Bool {
 
 test "a leaf that gains or loses a key at one end keeps its other keys still" {
   for text in ["insert 5", "insert 40", "delete 10", "delete 30"] {
-    (_, layouts) = lay_out(script.parse("start 10 20 30 {text}"), 4, 2000)
+    (_, layouts) = lay_out(script.parse("start 10 20 30 {text}"), 4, :left, 2000)
     expect x_of(layouts[layouts.size - 1], 20) == x_of(layouts[0], 20)
   }
 }
@@ -142,7 +147,7 @@ fn x_of(layout: Layout, key: Int) -> List<Int> {
 }
 
 test "a parent stays still when an outer child grows" {
-  (_, layouts) = lay_out(script.parse("start 1 2 3 4 5 insert 6 7"), 4, 2000)
+  (_, layouts) = lay_out(script.parse("start 1 2 3 4 5 insert 6 7"), 4, :left, 2000)
   expect x_of(layouts[layouts.size - 1], 3) == x_of(layouts[0], 3)
 }
 
@@ -164,7 +169,7 @@ test "a parent is moved just into the middle third, or else centered if it has c
 test "an unaffected parent moves only to the near end of the middle third of its children" (
   sample: Sample,
 ) {
-  (_, layouts) = lay_out(sample.script(30), sample.capacity, 0)
+  (_, layouts) = lay_out(sample.script(30), sample.capacity, sample.preferred, 0)
   for scene in 1..layouts.size {
     for id, place in layouts[scene].places {
       if place.level == 0 { continue }

@@ -135,7 +135,7 @@ fn run(options: Options) {
   claim before save_steps(_, _, _) { Input.parse returned _ and options.out is none }
 
   input = read_input(options.file) catch e { fail Failure.read_failed("{e}") }
-  board = storyboard.stage(input.parse(), options.capacity)
+  board = storyboard.stage(input.parse(), options.capacity, :left)
   quiz = questions.pose(board, options.questions)
   lesson = timeline.schedule(board, quiz, options.speed, options.pause)
 

@@ -1,5 +1,5 @@
 // Picks the most eventful operations, and words a pause-and-predict question for each.
-import ./btree { Capacity, Repair }
+import ./btree { Capacity, Repair, Side }
 import ./storyboard { Act, Storyboard }
 
 pub type Count = Int where it >= 0, "can't be negative"
@@ -18,7 +18,11 @@ pub fn pose(board: Storyboard, wanted: Count) -> List<Question> {
 
   most_eventful(candidates, wanted).map(chosen => chosen.act_index).sorted().map(act_index => {
     act = board.acts[act_index]
-    Question { act_index, prompt: prompt(act, board.capacity), answer: answer(act) }
+    Question {
+      act_index,
+      prompt: prompt(act, board.capacity, board.preferred),
+      answer: answer(act),
+    }
   })
 }
 
@@ -53,7 +57,7 @@ table past_tense(repair: Repair) -> Str {
 }
 
 // Textbooks break ties in different ways, so the prompt gives the way that's used here.
-fn prompt(act: Act, capacity: Capacity) -> Text {
+fn prompt(act: Act, capacity: Capacity, preferred: Side) -> Text {
   if act.operation.verb == :insert {
     hint = if capacity % 2 == 1 { " (Of two middle keys, the lower one goes.)" } else { "" }
     "Which key will move up out of the overfull leaf? "
@@ -61,7 +65,7 @@ fn prompt(act: Act, capacity: Capacity) -> Text {
   } else {
     "Will the short leaf borrow or merge, and which key will come down into it? "
       + "How many levels will need repair, and will the tree get shorter? "
-      + "(If either neighbor would do, it uses the left one.)"
+      + "(If either neighbor would do, it uses the {preferred.name} one.)"
   }
 }
 

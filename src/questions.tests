@@ -2,7 +2,7 @@ import ./samples { Sample }
 import ./script { Operation }
 
 fn ask(capacity: Capacity, text: Str, wanted: Size) -> List<Question> {
-  pose(storyboard.stage(script.parse(text), capacity), wanted)
+  pose(storyboard.stage(script.parse(text), capacity, :left), wanted)
 }
 
 fn asked_at(text: Str, wanted: Size) -> List<Size> {
@@ -43,10 +43,17 @@ test "the hint about two middle keys is only given when there are two" {
   expect not ask(2, "insert 1 2 3", 1)[0].prompt.contains("the lower one")
 }
 
+test "a deletion's hint names the preferred side, even if the leaf has no neighbor there" {
+  preferred = each(Side.all)
+  board = storyboard.stage(script.parse("start 1 2 3 4 5 delete {each(1, 3, 5)}"), 2, preferred)
+  expect pose(board, 1)[0].prompt
+    .ends_with("(If either neighbor would do, it uses the {preferred.name} one.)")
+}
+
 test "no operation that's passed over has more repairs than one that's asked about" (
   sample: Sample,
 ) {
-  board = storyboard.stage(sample.script(30), sample.capacity)
+  board = storyboard.stage(sample.script(30), sample.capacity, sample.preferred)
   asked = pose(board, 3).map(question => question.act_index)
   expect asked.size == min(3, board.acts.count(act => not act.events.is_empty()))
   for index, act in board.acts {
@@ -93,7 +100,7 @@ fn outcomes_of(sample: Sample, length: Size) -> List<Outcome> {
   for operation in lesson.operations {
     before = copy tree.root
     if operation.verb == :insert { _ = tree.insert(operation.key) }
-    if operation.verb == :delete { _ = tree.delete(operation.key, :left) }
+    if operation.verb == :delete { _ = tree.delete(operation.key, sample.preferred) }
     outcomes.push(outcome_of(operation, before, tree.root))
   }
 
@@ -143,7 +150,7 @@ fn Outcome.told(self) -> Text {
 
 test "every answer is what the trees before and after show" (sample: Sample) {
   outcomes = outcomes_of(sample, 40)
-  quiz = pose(storyboard.stage(sample.script(40), sample.capacity), 40)
+  quiz = pose(storyboard.stage(sample.script(40), sample.capacity, sample.preferred), 40)
   expect quiz.size == outcomes.count(outcome => outcome.repairs() != [])
   for question in quiz {
     outcome = outcomes[question.act_index]
@@ -169,6 +176,6 @@ test "the questions are at the operations that the trees show to be most eventfu
       (-runs[index].size, outcomes[index].levels_gained == 0, times_seen, index)
     })
 
-  quiz = pose(storyboard.stage(sample.script(40), sample.capacity), wanted)
+  quiz = pose(storyboard.stage(sample.script(40), sample.capacity, sample.preferred), wanted)
   expect quiz.map(question => question.act_index) == ranked.first_items(wanted).sorted()
 }

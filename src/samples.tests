@@ -1,10 +1,11 @@
 // Generated lessons, for the tests of several modules.
 import random
+import ./btree { Side }
 import ./script { Operation, Script, Verb }
 
 type SmallCapacity = Int where 2 <= it <= 6
 
-pub data Sample { capacity: SmallCapacity, seed: u64 }
+pub data Sample { capacity: SmallCapacity, preferred: Side, seed: u64 }
 
 // The keys are few enough that operations often meet one that's stored. A tree mostly grows or
 // mostly shrinks, so that its height changes.

@@ -3,7 +3,7 @@ import ./samples { Sample }
 import ./script
 
 fn sheet_for(text: Str, medium: Medium = :animation) -> Text {
-  board = storyboard.stage(script.parse(text), 2)
+  board = storyboard.stage(script.parse(text), 2, :left)
   write(board, timeline.schedule(board, questions.pose(board, 3), 100, 10), medium)
 }
 
@@ -64,7 +64,7 @@ fn labels_of(root: Figure, capacity: Int) -> List<Text> {
 }
 
 test "the sheet has the same questions, trees and answers as the animation" (sample: Sample) {
-  board = storyboard.stage(sample.script(30), sample.capacity)
+  board = storyboard.stage(sample.script(30), sample.capacity, sample.preferred)
   quiz = questions.pose(board, 5)
   lesson = timeline.schedule(board, quiz, 100, 10)
   pauses = lesson.cues.filter(cue => cue.voice is :question(_))

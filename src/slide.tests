@@ -1,4 +1,4 @@
-import ./btree { Capacity }
+import ./btree { Capacity, Side }
 import ./figure { Figure }
 import ./picture { DrawnNode, Picture }
 import ./player { DrawnKey, Movie }
@@ -17,14 +17,14 @@ test "every caption fits in three lines, even with the longest keys" (sample: Sa
   for edit key in lesson.start { key += Int.min_value() }
   for edit operation in lesson.operations { operation.key += Int.min_value() }
 
-  board = storyboard.stage(lesson, sample.capacity)
+  board = storyboard.stage(lesson, sample.capacity, sample.preferred)
   for cue in timeline.schedule(board, questions.pose(board, 30), 100, 10).cues {
     expect wrapped(cue.text).size <= 3
   }
 }
 
 fn play(sample: Sample, speed: timeline.Speed) -> (Timeline, List<DrawnKey>) {
-  board = storyboard.stage(sample.script(25), sample.capacity)
+  board = storyboard.stage(sample.script(25), sample.capacity, sample.preferred)
   lesson = timeline.schedule(board, questions.pose(board, 3), speed, 10)
   (lesson, player.read_keys(draw(board, lesson)))
 }
@@ -91,8 +91,13 @@ test "in the SVG no key rests on another, and each row is in order" (sample: Sam
   }
 }
 
-fn film(script: Script, capacity: Capacity, speed: timeline.Speed = 100) -> (Timeline, Movie) {
-  board = storyboard.stage(script, capacity)
+fn film(
+  script: Script,
+  capacity: Capacity,
+  preferred: Side = :left,
+  speed: timeline.Speed = 100,
+) -> (Timeline, Movie) {
+  board = storyboard.stage(script, capacity, preferred)
   lesson = timeline.schedule(board, questions.pose(board, 3), speed, 10)
   (lesson, Movie.read(draw(board, lesson)))
 }
@@ -137,7 +142,7 @@ test "in the SVG every scene is a picture of its tree, with every key in plain v
   sample: Sample,
   speed: timeline.Speed,
 ) {
-  (lesson, movie) = film(sample.script(12), sample.capacity, speed)
+  (lesson, movie) = film(sample.script(12), sample.capacity, sample.preferred, speed)
   for cue in lesson.cues {
     for time in rests(lesson, cue) {
       seen = Picture.of(movie, time)
@@ -149,7 +154,7 @@ test "in the SVG every scene is a picture of its tree, with every key in plain v
 
 // So what's known about least movement in the layout holds on the slide too.
 test "in the SVG each node is where the layout put it, given the scene before" (sample: Sample) {
-  (lesson, movie) = film(sample.script(12), sample.capacity)
+  (lesson, movie) = film(sample.script(12), sample.capacity, sample.preferred)
   stage = View.fit(lesson.cues.map(cue => cue.scene)).stage
   var layout = Layout {}
   for cue in lesson.cues {
@@ -164,7 +169,7 @@ test "in the SVG each node is where the layout put it, given the scene before" (
 }
 
 test "the SVG is still before it plays and after it ends" (sample: Sample) {
-  (lesson, movie) = film(sample.script(12), sample.capacity)
+  (lesson, movie) = film(sample.script(12), sample.capacity, sample.preferred)
   expect Picture.of(movie, -1).root.shown() == outline(lesson.cues[0].scene.figure)
   expect movie.at(-1) == movie.at(0)
   expect Picture.of(movie, lesson.length()) == Picture.of(movie, lesson.length() - 1)
@@ -177,7 +182,7 @@ test "in the SVG nodes and edges move smoothly, and stay together" (
   sample: Sample,
   speed: timeline.Speed,
 ) {
-  (lesson, movie) = film(sample.script(12), sample.capacity, speed)
+  (lesson, movie) = film(sample.script(12), sample.capacity, sample.preferred, speed)
   expect movie.is_smooth()
   for cue in lesson.cues {
     motion = lesson.motion(cue)
@@ -231,8 +236,8 @@ test "in the SVG the right words, and only those, are showing from start to end 
   sample: Sample,
   speed: timeline.Speed,
 ) {
-  (lesson, movie) = film(sample.script(12), sample.capacity, speed)
-  board = storyboard.stage(sample.script(12), sample.capacity)
+  (lesson, movie) = film(sample.script(12), sample.capacity, sample.preferred, speed)
+  board = storyboard.stage(sample.script(12), sample.capacity, sample.preferred)
   pages = transcript(board, questions.pose(board, 3))
   expect lesson.cues.size == pages.size
 
@@ -326,7 +331,7 @@ test "blue marks the path of a search, and the arrow points where the key is or 
   sample: Sample,
 ) {
   operations = sample.script(12).operations
-  (lesson, movie) = film(sample.script(12), sample.capacity)
+  (lesson, movie) = film(sample.script(12), sample.capacity, sample.preferred)
   for index, operation in operations {
     begin = lesson.chapters[index + 1].span.begin
     cues = lesson.cues.filter(cue => cue.span.begin >= begin)
@@ -354,7 +359,7 @@ fn has_hole(node: Figure) -> Bool {
 }
 
 test "a node is red if it needs repair, and green only during a repair" (sample: Sample) {
-  (lesson, movie) = film(sample.script(12), sample.capacity)
+  (lesson, movie) = film(sample.script(12), sample.capacity, sample.preferred)
   var had_red = false, had_green = false
   for cue in lesson.cues {
     if lesson.chapters.any(chapter => chapter.span.begin == cue.span.begin) { had_green = false }
@@ -382,7 +387,7 @@ fn rows_of(seen: Picture) -> Map<Int, F64> {
 test "one key at most is gold, and a key is gold all the way from one row to another" (
   sample: Sample,
 ) {
-  (lesson, movie) = film(sample.script(12), sample.capacity)
+  (lesson, movie) = film(sample.script(12), sample.capacity, sample.preferred)
   var earlier = rows_of(Picture.of(movie, 0))
   for cue in lesson.cues {
     seen = Picture.of(movie, cue.span.end() - 1)
@@ -412,7 +417,7 @@ test "the key to watch, and no other, is gold from the first moment of its scene
   sample: Sample,
   speed: timeline.Speed,
 ) {
-  (lesson, movie) = film(sample.script(12), sample.capacity, speed)
+  (lesson, movie) = film(sample.script(12), sample.capacity, sample.preferred, speed)
   for cue in lesson.cues {
     at_rest = Picture.of(movie, cue.span.end() - 1)
     moving_time = rests(lesson, cue)[0] - cue.span.begin

@@ -1,4 +1,4 @@
-import ./btree { Capacity }
+import ./btree { Capacity, Side }
 import ./picture { Picture }
 import ./player { Mark, Movie, Point }
 import ./questions
@@ -33,8 +33,13 @@ test is_slide_name {
 // One lesson, drawn both ways.
 data Deck { lesson: Timeline, animation: Text, files: Map<Text, Text> }
 
-fn Deck.new(script: Script, capacity: Capacity, speed: timeline.Speed = 100) -> Deck {
-  board = storyboard.stage(script, capacity)
+fn Deck.new(
+  script: Script,
+  capacity: Capacity,
+  preferred: Side = :left,
+  speed: timeline.Speed = 100,
+) -> Deck {
+  board = storyboard.stage(script, capacity, preferred)
   lesson = timeline.schedule(board, questions.pose(board, 3), speed, 10)
   var files = Map<Text, Text>()
   draw(board, lesson, (name, svg) => files[name] = svg)
@@ -56,7 +61,7 @@ test "at each moment a step shows what the animation does, without the bars" (
   sample: Sample,
   speed: timeline.Speed,
 ) {
-  deck = Deck(sample.script(8), sample.capacity, speed)
+  deck = Deck(sample.script(8), sample.capacity, sample.preferred, speed)
   animation = Movie.read(deck.animation)
   for index, cue in deck.lesson.cues {
     step = deck.step(index)
@@ -79,7 +84,7 @@ test "a step starts where the last one rested, moves once, and rests as its stil
   sample: Sample,
   speed: timeline.Speed,
 ) {
-  deck = Deck(sample.script(12), sample.capacity, speed)
+  deck = Deck(sample.script(12), sample.capacity, sample.preferred, speed)
   var rested = deck.step(0).at(-1)
   for index in 0..deck.lesson.cues.size {
     step = deck.step(index)
@@ -96,7 +101,7 @@ fn keys_in(marks: [Mark]) -> List<Int> {
 
 test "each still has each stored key exactly once, in plain view" (sample: Sample) {
   script = sample.script(12)
-  deck = Deck(script, sample.capacity)
+  deck = Deck(script, sample.capacity, sample.preferred)
   var stored = Set.of(script.start)
   var states: List<List<Int>> = [stored.keys().sorted()]
   for operation in script.operations {
@@ -116,7 +121,7 @@ test "each still has each stored key exactly once, in plain view" (sample: Sampl
 test "a step's file holds its own words, and no key but its own and the last step's" (
   sample: Sample,
 ) {
-  deck = Deck(sample.script(12), sample.capacity)
+  deck = Deck(sample.script(12), sample.capacity, sample.preferred)
   for index in 0..deck.lesson.cues.size {
     step = deck.step(index)
     keys = Set.of(keys_in(step.at(-1)) + keys_in(deck.step(max(index - 1, 0)).at(-1)))
@@ -129,7 +134,7 @@ test "a step's file holds its own words, and no key but its own and the last ste
 test "a question's slide doesn't move, has no gold key and doesn't hold its answer" (
   sample: Sample,
 ) {
-  deck = Deck(sample.script(20), sample.capacity)
+  deck = Deck(sample.script(20), sample.capacity, sample.preferred)
   for index, cue in deck.lesson.cues {
     if cue.voice is not :question(_) { continue }
     svg = deck.files[file_of(index)]
@@ -179,7 +184,7 @@ test "the contents lists the opening and each operation, and marks those with a 
 }
 
 test "each heading in the contents leads to the first step that has it" (sample: Sample) {
-  deck = Deck(sample.script(15), sample.capacity)
+  deck = Deck(sample.script(15), sample.capacity, sample.preferred)
   var expected = List<(Text, Text)>(), last_heading = ""
   for index in 0..deck.lesson.cues.size {
     words = picture.words_on(deck.step(index).at(-1))
@@ -210,7 +215,7 @@ test "the contents grows taller than a slide if it must, and stays readable" {
 }
 
 test "each link leads to the right step, and a click anywhere else is Next" (sample: Sample) {
-  deck = Deck(sample.script(6), sample.capacity)
+  deck = Deck(sample.script(6), sample.capacity, sample.preferred)
   last = deck.lesson.cues.size - 1
   for index in 0..=last {
     step = deck.step(index)
@@ -257,7 +262,7 @@ fn expect_links_clear(deck: Deck) {
 }
 
 test "the links cover nothing else" (sample: Sample) {
-  expect_links_clear(Deck(sample.script(8), sample.capacity))
+  expect_links_clear(Deck(sample.script(8), sample.capacity, sample.preferred))
 }
 
 test "the links are clear of the longest heading, and of a key above the tallest tree" {
@@ -269,7 +274,7 @@ test "the links are clear of the longest heading, and of a key above the tallest
 }
 
 test "every file has a slide's name and the mark, and the animation has no mark" (sample: Sample) {
-  deck = Deck(sample.script(5), sample.capacity)
+  deck = Deck(sample.script(5), sample.capacity, sample.preferred)
   expect deck.files.keys() == file_names(deck.lesson)
   expect deck.files.all((name, svg) => is_slide_name(name) and has_mark(svg))
   expect not has_mark(deck.animation)

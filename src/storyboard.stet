@@ -33,26 +33,32 @@ pub data Act {
   levels_gained: Int = 0,
 }
 
-pub data Storyboard { capacity: Capacity, opening: Scene, acts: List<Act> }
+pub data Storyboard {
+  capacity: Capacity,
+  preferred: Side,  // The neighbor that a short node uses if either would do.
+  opening: Scene,
+  acts: List<Act>,
+}
 
 pub fn Storyboard.scenes(self) -> List<Scene> {
   [@opening] + @acts.flat_map(act => act.lead_up + act.repair_scenes)
 }
 
-pub fn stage(script: Script, capacity: Capacity) -> Storyboard {
+pub fn stage(script: Script, capacity: Capacity, preferred: Side) -> Storyboard {
   var tree = Tree(capacity), ids = Ids()
   for key in script.start { _ = tree.insert(key) }
   root = Figure.of(tree.root, edit ids)
   stored = root.keys()
   opening = Scene { figure: root, caption: captions.opening(stored.size) }
 
-  var director = Director { tree, ids, root, stored }, acts = List<Act>()
+  var director = Director { tree, preferred, ids, root, stored }, acts = List<Act>()
   for operation in script.operations { acts.push(director.perform(operation)) }
-  Storyboard { capacity, opening, acts }
+  Storyboard { capacity, preferred, opening, acts }
 }
 
 type Director {
   tree: Tree,
+  preferred: Side,
   ids: Ids,
   root: Figure,
   stored: List<Int>,  // The keys that the next scene has to show, in order.
@@ -75,7 +81,7 @@ fn Director.perform(edit self, operation: Operation) -> Act {
     repairs = @tree.insert(key)
     @show_arrival(key, location)
   } else if operation.verb == :delete and location.is_found {
-    repairs = @tree.delete(key, :left)
+    repairs = @tree.delete(key, @preferred)
     route = @show_removal(key, location)
   }
 

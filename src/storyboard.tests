@@ -1,11 +1,11 @@
 import ./samples { Sample }
 
-fn last_act(capacity: Capacity, text: Str) -> Act {
-  stage(script.parse(text), capacity).acts.last() else panic("there's no operation")
+fn last_act(capacity: Capacity, text: Str, preferred: Side = :left) -> Act {
+  stage(script.parse(text), capacity, preferred).acts.last() else panic("there's no operation")
 }
 
-fn captions_of(capacity: Capacity, text: Str) -> List<Text> {
-  act = last_act(capacity, text)
+fn captions_of(capacity: Capacity, text: Str, preferred: Side = :left) -> List<Text> {
+  act = last_act(capacity, text, preferred)
   (act.lead_up + act.repair_scenes).map(scene => scene.caption)
 }
 
@@ -96,6 +96,25 @@ test "a repair from the left says so" {
   ]
 }
 
+test "if the right is preferred, a caption names the side that's used" {
+  expect captions_of(2, "start 1 2 3 4 5 delete 3", :right)[3..] == [
+    "Neither neighbor can spare a key, so it merges with the right one.",
+    "The key between them, 4, comes down from the parent.",
+    "The two nodes become one. The parent has enough keys left, so the repair is done.",
+  ]
+  expect captions_of(2, "start 1 2 3 4 5 6 0 delete 3", :right)[3]
+    == "Its right neighbor has 2 keys and can spare one, so it borrows."
+  expect captions_of(2, "start 1 2 3 4 5 0 delete 3", :right)[3]
+    == "Its left neighbor has 2 keys and can spare one, so it borrows."
+}
+
+test "the preferred side changes nothing in a lesson with no deletion" (sample: Sample) {
+  var lesson = sample.script(30)
+  lesson.operations.retain(operation => operation.verb != :delete)
+  expect stage(lesson, sample.capacity, :right).scenes()
+    == stage(lesson, sample.capacity, :left).scenes()
+}
+
 test "the arrow points at a predecessor, whose leaf may need no repair" {
   act = last_act(4, "start 1 2 3 4 5 0 delete 3")
   leaf = act.lead_up[1].figure.child(0)
@@ -109,7 +128,7 @@ expect captions_of(4, "start 10 20 30 40 insert 35")[0]
 test "a caption says that a repair is needed, or that the last is done, just when that's so" (
   sample: Sample,
 ) {
-  for act in stage(sample.script(40), sample.capacity).acts {
+  for act in stage(sample.script(40), sample.capacity, sample.preferred).acts {
     scenes = act.lead_up + act.repair_scenes
     alarms = scenes.count(
       scene => ["one key short.", "one key too many."].any(end => scene.caption.ends_with(end))
@@ -136,7 +155,7 @@ test "a scene adds, removes or carries at most one key, and highlights one that 
   sample: Sample,
 ) {
   var earlier: Map<Int, Int>? = none
-  for scene in stage(sample.script(40), sample.capacity).scenes() {
+  for scene in stage(sample.script(40), sample.capacity, sample.preferred).scenes() {
     levels = Map.of_pairs(levels_of(scene.figure))
     if earlier is some(before) {
       arrivals = levels.keys().filter(key => before.get(key) != levels.get(key))

@@ -2,7 +2,7 @@ import ./samples { Sample }
 import ./script
 
 test "cues follow each other, and each outlasts its motion" (sample: Sample, speed: Speed) {
-  board = storyboard.stage(sample.script(10), sample.capacity)
+  board = storyboard.stage(sample.script(10), sample.capacity, sample.preferred)
   timeline = schedule(board, [], speed, 10)
   expect timeline.cues.map(cue => cue.scene) == board.scenes()
 
@@ -16,7 +16,7 @@ test "cues follow each other, and each outlasts its motion" (sample: Sample, spe
 }
 
 test "a question pauses on the overfull leaf, and its answer follows the last repair" {
-  board = storyboard.stage(script.parse("start 1 2 insert 3 search 1"), 2)
+  board = storyboard.stage(script.parse("start 1 2 insert 3 search 1"), 2, :left)
   cues = schedule(board, questions.pose(board, 1), 200, 7).cues
   expect cues[2].text.ends_with("one key too many.") and cues[5].text.ends_with("level taller.")
   expect cues[3].voice == :question(1) and cues[3].scene.figure == cues[2].scene.figure
