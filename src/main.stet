@@ -18,13 +18,18 @@ data Options {
   capacity: btree.Capacity,           // the most keys that a node may hold
   out: cli.File?,                     // save the SVG here, and print the questions as a handout
   steps: cli.File?,                   // save slides to click through here, and print the handout
+  neighbor: btree.Side = :left,       // the neighbor that a short node uses if either would do
   questions: questions.Count = 3,     // the most questions to ask
   pause: timeline.PauseSeconds = 12,  // how many seconds each question waits
   speed: timeline.Speed = 100,        // a percentage of the normal speed
 } where out is none or steps is none, "--steps can't be used with --out"
 
 Options is cli.Cli {
-  file as "FILE", capacity as "-c --capacity", out as "-o --out", steps as "--steps DIR"
+  file as "FILE",
+  capacity as "-c --capacity",
+  out as "-o --out",
+  steps as "--steps DIR",
+  neighbor as "--neighbor SIDE"
 }
 
 type Failure =
@@ -135,7 +140,7 @@ fn run(options: Options) {
   claim before save_steps(_, _, _) { Input.parse returned _ and options.out is none }
 
   input = read_input(options.file) catch e { fail Failure.read_failed("{e}") }
-  board = storyboard.stage(input.parse(), options.capacity, :left)
+  board = storyboard.stage(input.parse(), options.capacity, options.neighbor)
   quiz = questions.pose(board, options.questions)
   lesson = timeline.schedule(board, quiz, options.speed, options.pause)
 
