@@ -429,3 +429,54 @@ test "the key to watch, and no other, is gold from the first moment of its scene
     }
   }
 }
+
+// The repair that a student would predict from a picture.
+data Prediction { side: Side, helper: DrawnNode, is_borrow: Bool, lowered: Int, is_between: Bool }
+
+// A neighbor with a spare key comes first, and only then does its side count.
+fn predict(seen: Picture, capacity: Capacity, preferred: Side) -> Prediction {
+  short = seen.painted(:red)[0]
+  parent = seen.root.nodes().filter(node => node.children().has(short))[0]
+  row = parent.children()
+  at = row.find(short) else panic("it's this node's child")
+  var choices = List<Prediction>()
+  for index, helper in row {
+    if (index - at).abs() != 1 { continue }
+    choices.push(Prediction {
+      side: if index < at { :left } else { :right },
+      helper,
+      is_borrow: helper.keys().size > capacity / 2,
+      lowered: parent.keys()[min(index, at)],
+      is_between: 0 < at < row.size - 1,
+    })
+  }
+
+  choices.sorted_by(choice => (not choice.is_borrow, choice.side != preferred))[0]
+}
+
+fn Prediction.caption(self) -> Text {
+  if @is_borrow {
+    "Its {@side.name} neighbor has {@helper.keys().size} keys and can spare one, so it borrows."
+  } else if @is_between {
+    "Neither neighbor can spare a key, so it merges with the {@side.name} one."
+  } else {
+    "Its only neighbor under this parent can't spare a key, so the two merge."
+  }
+}
+
+test "at every level, the pictures and captions show the repair that a student would predict" (
+  sample: Sample,
+) {
+  start = sample.script(30).operations.map(operation => operation.key)
+  operations = start[..10].map(key => script.Operation { verb: :delete, key })
+  (lesson, movie) = film(Script { start, operations }, sample.capacity, sample.preferred)
+  times = lesson.cues.filter(cue => cue.voice == :narration).map(cue => cue.span.end() - 1)
+  for index, time in times {
+    if not picture.words_on(movie.at(time)).join(" ").ends_with("one key short.") { continue }
+    predicted = predict(Picture.of(movie, time), sample.capacity, sample.preferred)
+    expect picture.words_on(movie.at(times[index + 1])).join(" ").ends_with(predicted.caption())
+    expect Picture.of(movie, times[index + 1]).painted(:green).map(node => node.shown())
+      == [predicted.helper.shown()]
+    expect Picture.of(movie, times[index + 2]).painted(:red)[0].keys().has(predicted.lowered)
+  }
+}

@@ -44,9 +44,12 @@ awk 'BEGIN {
   for (i = 0; i < 500; i++) print "insert", i * 211 % 500
   for (i = 0; i < 500; i++) print "delete", i * 137 % 500
 }' > long.txt
-"$PROGRAM" -c 3 long.txt -o long.svg > handout.txt
-test "$(count_keys long.svg)" = 500
-grep -q 'The tree is empty\.' long.svg
+for side in left right; do
+  "$PROGRAM" -c 3 --neighbor $side long.txt -o long.svg > handout.txt
+  test "$(count_keys long.svg)" = 500
+  grep -q 'The tree is empty\.' long.svg
+  grep -q "so it merges with the $side one" long.svg
+done
 
 code=0
 echo 'insert x' | "$PROGRAM" -c 2 -o bad.svg 2> error.txt || code=$?
