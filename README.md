@@ -17,6 +17,7 @@ With `--out`, it also prints the questions as a handout, with their times and an
 | `-c`, `--capacity N` | The most keys that a node may hold, 2 or more. This is required. |
 | `-o`, `--out FILE` | Where to save the SVG. Without it, the SVG is printed. |
 | `--steps DIR` | Save slides in this folder, in place of the animation. It can't go with `--out`. |
+| `--neighbor SIDE` | The neighbor that a short node uses if either would do: `left`, the default, or `right`. |
 | `--questions N` | The most questions to ask. The default is 3. |
 | `--pause N` | How many seconds a question waits, from 1 to 3600. The default is 12. |
 | `--speed N` | A percentage of the normal speed, from 10 to 1000. |
@@ -26,6 +27,10 @@ followed by one or more whole numbers. An opening `start` gives keys that are al
 Commas and line breaks are optional, and `#` begins a comment. A comma always separates keys, so
 write 1000 and not 1,000. The exit code is 1 for a mistake in the list, 2 for a bad option or an
 unreadable file, and 3 if the output can't be written.
+
+Use `--neighbor right` to match a textbook that tries the right neighbor first. It holds for borrows
+and merges at every level, and the hint in a deletion's question names it. With either side, a node
+whose other neighbor alone can spare a key borrows from that one, and doesn't merge.
 
 A gold key is the one to watch. A red node needs repair, a green one is helping or has just been
 repaired, and blue marks the path of a search, or a branch that changes parents. The whole tree is
@@ -58,18 +63,20 @@ Every slide holds the whole tree, so a folder is much larger than the animation:
 3 MB, 200 make 55 MB, and 1,500 make 3.8 GB.
 
 ## What's proved
-Of the tree, for every capacity and every list of operations:
+Of the tree, for every capacity, either side and every list of operations:
 - The keys are in order. An insertion adds just its key, a deletion removes just its key, and a
   search finds a key exactly when it's stored.
 - All leaves are at the same depth. No node is overfull, and none but the root is short.
 - A short node borrows whenever a neighbor under the same parent can spare a key, and merges only
-  otherwise, at every level of a deletion.
+  otherwise, at every level of a deletion. If either neighbor would do, it uses the one on the side
+  that it's given. A borrow or a merge changes none of the parent's children on the unused side.
 - The tree gains a node for each split that it reports, and loses one for each merge. The only other
   node that comes or goes is a root, as the height changes by one.
 - The tree's own code never indexes out of range or overflows.
 
-Those proofs stop at the tree. That it's given the operations in the list is only tested. So are the
-path that a search shows, that only an overfull node splits, and which key then goes up.
+Those proofs stop at the tree. That it's given the operations in the list, and the side that
+`--neighbor` names, is only tested. So are the path that a search shows, that only an overfull node
+splits, and which key then goes up.
 
 Three smaller steps are proved as well, each for the numbers that it's given. Working those numbers
 out is only tested, and so is that they never make the step panic.
@@ -94,12 +101,13 @@ Each scene of an operation holds each stored key exactly once, and its last scen
 tree. If either failed, the program would stop without writing anything.
 
 ## What's only tested
-- The SVG itself. Tests play it for generated lessons, and look at what's painted:
+- The SVG itself. Tests play it for generated lessons, with either side, and look at what's painted:
   - The boxes, lines and numbers make that scene's tree, where the layout put it. Each stored key
     shows once, and nothing covers it when it's at rest.
   - No key jumps or rests on another, and at most one changes rows at a time. An edge stays on the
     node below it as they move.
   - The right heading and the right caption, question or answer are showing, and no others.
+  - Each borrow or merge, and its caption, is the one that the picture before it calls for.
   - The colors mean what's said above, and the arrow points where the key is or would go. Apart
     from a deleted key as it fades, only the key to watch is ever gold.
 
