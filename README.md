@@ -63,38 +63,43 @@ Every slide holds the whole tree, so a folder is much larger than the animation:
 3 MB, 200 make 55 MB, and 1,500 make 3.8 GB.
 
 ## What's proved
-Of the tree, for every capacity, either side and every list of operations:
+Of the tree, for every capacity, either preferred side and every list of operations:
 - The keys are in order. An insertion adds just its key, a deletion removes just its key, and a
   search finds a key exactly when it's stored.
 - All leaves are at the same depth. No node is overfull, and none but the root is short.
-- A short node borrows whenever a neighbor under the same parent can spare a key, and merges only
-  otherwise, at every level of a deletion. If either neighbor would do, it uses the one on the side
-  that it's given. A borrow or a merge changes none of the parent's children on the unused side.
-- The tree gains a node for each split that it reports, and loses one for each merge. The only other
-  node that comes or goes is a root, as the height changes by one.
+- At every level, a short node borrows whenever a neighbor under the same parent can spare a key,
+  and merges only otherwise. If either neighbor would do, it uses the one on the preferred side.
+  The repair leaves its other neighbor alone.
+- Each split adds one node, and each merge removes one. The only other node that comes or goes is a
+  root, as the height changes by one.
 - The tree's own code never indexes out of range or overflows.
 
-Those proofs stop at the tree. That it's given the operations in the list, and the side that
-`--neighbor` names, is only tested. So are the path that a search shows, that only an overfull node
-splits, and which key then goes up.
+Those proofs stop at the tree, and don't fix its exact shape. It's only tested that:
+- The tree is given the operations in the list, and the side that `--neighbor` names.
+- A search shows the right path.
+- Only an overfull node splits, and its middle key goes up.
+- A borrow takes just one key, and a deleted key above the leaves is replaced by its predecessor.
 
-Three smaller steps are proved as well, each for the numbers that it's given. Working those numbers
-out is only tested, and so is that they never make the step panic.
-- Spacing out a row leaves no overlap and stays on the stage, and no other arrangement has less
-  total movement, by the weights that it's given.
-- A parent is put within the span of its children. If there's room for it over the middle third
-  between the centers of the first and last, it's put there, and one with the same children as
-  before moves no further than that takes. Those two hold to within a unit of rounding.
-- Picking questions takes as many as it can of those wanted, and passes over no operation that
-  scored higher.
+Three calculations behind the pictures and questions are proved as well:
+- The leaves are spaced out in order, with no overlap, within the room that there is. No other
+  spacing moves them less in total, where each leaf's move counts by a weight that it's given.
+- A parent is put within the span of its children. If there's room, its center is over the middle
+  third between the first child's center and the last's. If its children are the same as before,
+  it moves no further than that takes. Those last two allow for rounding.
+- Of the operations that could have a question, as many as were asked for are picked, or all of
+  them if there are fewer. None is passed over for one with a lower score.
 
-Of the folder that's given to `--steps`:
-- Nothing is saved or removed there unless the latest look at that name found nothing, or a plain
-  file with the mark. Only a slide's name is ever removed.
-- The folder isn't made or opened if the list has a mistake, or if `--out` is given too.
+The positions, widths, weights and scores that go into those three are only tested. So is that the
+lesson uses their results, and that they never crash.
 
-What counts as the mark or as a slide's name is only tested. So is that a refusal comes before any
-change. Another program could still put a file there in the instant between a look and its save.
+Of saving slides with `--steps`:
+- A file is saved or removed only if the latest look at its name found nothing, or a plain file with
+  the mark. Another program could still put a file there just after that look.
+- Only a file with a slide's name is ever removed.
+- Saving doesn't begin if the list was refused, or if `--out` is given too.
+
+What counts as the mark, a slide's name or a mistake in the list is only tested. So is that nothing
+is saved under another kind of name, and that a refused run creates and changes nothing.
 
 ## What's checked on every run
 Each scene of an operation holds each stored key exactly once, and its last scene is the proved
