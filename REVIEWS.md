@@ -8,7 +8,7 @@
   2 to 7 and 10, and keys up to the 64-bit limits. The tree drawn after each operation, the keys and
   sides in the repairs' captions, the hints, the choice of questions and the answers all agreed.
   No slide lost or repeated a key, or had nodes that overlap. 10,000 more ran without a panic.
-- Four lessons (287 steps) in Chromium, with `--neighbor right`, at speeds 100 and 1000. Each step
+- Four lessons (287 steps) in Chromium, with `--neighbor right`, at speeds 10 to 1000. Each step
   started where the last one rested, rested as the animation does, and kept its words on the slide.
 - Odd input: a byte order mark, CR LF, UTF-16, `-0`, `007`, a Unicode minus or space, the program's
   own SVG, the largest `--capacity` and `--questions`, and bad values of `--neighbor`.
