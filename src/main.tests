@@ -1,5 +1,7 @@
 // These tests run the real main on a simulated machine.
-import server/scenarios { CommandResult, main_host, read_file, run_command, write_file }
+import server/scenarios {
+  CommandResult, main_host, read_file, read_file_bytes, run_command, write_file,
+}
 import ./picture
 import ./player { Movie }
 import ./script { Operation }
@@ -81,6 +83,25 @@ test "--out replaces an earlier SVG, an empty file or some other text" with scen
       expect run_command("-c 3 in -o tree.svg").exit_code == 0
       expect read_file("tree.svg") == run_command("-c 3 in").stdout
     }
+  })
+}
+
+test "--out leaves a list that has a title, a mistyped first word or another encoding"
+    with scenarios {
+  with_tool(() => {
+    utf16 = concat([[u8(0xff), 0xfe], "i\0n\0s\0e\0r\0t\0 \01\0"])
+    for list in [concat(["Week 3\ninsert 1 2 3\n"]), concat(["insret 1 2 3\n"]), utf16] {
+      write_file("week3.txt", list)
+      refused = run_command("-c 2 --out week3.txt", input: "insert 4 5 6\n")
+      expect read_file_bytes("week3.txt") == list
+      expect refused.exit_code == 2
+        and refused.stdout == ""
+        and refused.stderr.contains("week3.txt")
+    }
+
+    write_file("week3.txt", "Week 3\ninsert 1 2 3\n")
+    misread = run_command("-c 2 week3.txt")
+    expect misread.exit_code == 1 and misread.stdout == "" and misread.stderr.contains("Week")
   })
 }
 
