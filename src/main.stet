@@ -39,6 +39,21 @@ type Failure =
   | read_failed(Text)
   | write_failed(Text)
 
+// --out changes no plain file that has something in it and doesn't begin as an SVG.
+claim before io.save_or_print(out) {
+  if out is some(path) { has_nothing_to_lose(path) }
+}
+
+claim never uses files except [files.read, io.save_or_print, save_steps]
+
+spec fn has_nothing_to_lose(path: Path) -> Bool {
+  io.stat(path) returned none
+    or any io.stat(seen) returned some(found) { seen == path and found.kind != :file }
+    or every contents: List<u8> {
+      if io.holds(path.display(), contents) { contents.is_empty() or contents.starts_with("<svg") }
+    }
+}
+
 // The list of operations, and the file that holds it, unless it was piped in.
 data Input { bytes: List<u8>, source: io.Stat? }
 

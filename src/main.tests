@@ -105,6 +105,38 @@ test "--out leaves a list that has a title, a mistyped first word or another enc
   })
 }
 
+table Opening | text: Str {
+  nothing     | ""
+  svg         | "<svg"
+  cut_short   | "<sv"
+  capitals    | "<SVG"
+  indented    | " <svg"
+  marked      | "\u{feff}<svg"
+  declared    | "<?xml version='1.0'?><svg"
+}
+
+test "--out replaces a file just when it's empty or begins with <svg, even through a link" (
+  opening: Opening,
+  rest: List<u8>,
+  is_linked: Bool,
+) with scenarios {
+  earlier = concat([opening.text, rest])
+  name: Str = if is_linked { "shortcut" } else { "hers" }
+  with_tool(() => {
+    write_file("hers", earlier)
+    main_host().run_function(() => file_details.make_symlink("hers", "shortcut"))
+    expect run_command("-c 2 -o {name}", input: "insert x").exit_code == 1
+
+    outcome = run_command("-c 2 in -o {name}")
+    if earlier.is_empty() or earlier.starts_with("<svg") {
+      expect outcome.exit_code == 0 and read_file("hers") == run_command("-c 2 in").stdout
+    } else {
+      expect outcome.exit_code == 2 and outcome.stdout == "" and outcome.stderr.contains(name)
+      expect read_file_bytes("hers") == earlier
+    }
+  })
+}
+
 test "the handout is printed only if the SVG is saved" with scenarios {
   with_tool(() => {
     handout = run_command("-c 2 -o tree.svg", input: "insert 1 2 3").stdout
