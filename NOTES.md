@@ -22,6 +22,7 @@
    file holds anything of a later step, even hidden.
 10. After a run with `--steps` succeeds, the folder's slides are that lesson's alone, and every link
     leads to the right one. No file there that the program didn't make is ever changed or removed.
+11. `--out` never changes a file that has something in it and doesn't begin as an SVG.
 
 ## Other rules
 - Capacity counts keys, so capacity 2 is a 2-3 tree. A node other than the root is short below half
@@ -51,8 +52,10 @@
 - A question comes just before the first repair, and its answer just after the last.
 - The animation has no script. It plays once and stays on its last scene, and a viewer that can't
   animate shows the opening.
-- `--out` is refused if it names the file that's being read, or any file whose first word outside a
-  comment is `start`, `insert`, `delete` or `search`.
+- `--out` is also refused with 2 if it names a plain file that can't be read, or the very pipe or
+  device that the list is read from by name.
+- `/dev/stdout` and its like count as the plain file that they lead to, if they lead to one. So
+  `--out /dev/stdout >> log.txt` is refused once the log has text in it.
 
 ### With `--steps`
 - The opening, each scene, each question and each answer is one step, numbered from 1. A file's

@@ -12,6 +12,10 @@ save the lesson as slides to click through.
 
 With `--out`, it also prints the questions as a handout, with their times and an answer key.
 
+`--out` replaces an existing plain file, directly or through a link, only if it's empty or its first
+four bytes are `<svg`. Otherwise the program names the file, changes nothing and exits with 2. It
+can also write to a device or a pipe. A mistake in the list is reported first.
+
 | Option | Meaning |
 |-|-|
 | `-c`, `--capacity N` | The most keys that a node may hold, 2 or more. This is required. |
@@ -92,6 +96,10 @@ Three calculations behind the pictures and questions are proved as well:
 The positions, widths, weights and scores that go into those three are only tested. So is that the
 lesson uses their results, and that they never crash.
 
+Of saving with `--out`: a plain file is saved over only if it was found to be empty, or to begin
+with `<svg`. Another program could still change it just after that look. That such a file is then
+replaced, and what a refusal says, are only tested.
+
 Of saving slides with `--steps`:
 - A file is saved or removed only if the latest look at its name found nothing, or a plain file with
   the mark. Another program could still put a file there just after that look.
@@ -129,5 +137,4 @@ tree. If either failed, the program would stop without writing anything.
   could be nudged so that unaffected keys move less, and a parent stops as soon as it may.
 - That the questions are at the most eventful operations, and their answers are what then happens.
   Both are worked out again from the trees before and after, in generated lessons.
-- Reading the list, the options, the wording of the captions, the handout, and that `--out` never
-  overwrites a list of operations.
+- Reading the list, the options, the wording of the captions, and the handout.

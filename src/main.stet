@@ -34,7 +34,7 @@ Options is cli.Cli {
 
 type Failure =
   | bad_script(Text)
-  | out_is_list
+  | not_svg(path: Text)
   | not_slides(paths: List<Text>)
   | read_failed(Text)
   | write_failed(Text)
@@ -66,11 +66,18 @@ fn read_input(file: cli.File?) -> Input {
   Input { bytes: redirected.read_all(), source: redirected.stat() }
 }
 
-// A pipe doesn't say which file it's from, so this looks at what the file holds too.
-fn would_overwrite_list(out: Path, input: Input) -> Bool {
-  existing = io.stat(out) else return false
-  if input.source is some(source) and source.is_same_file(existing) { return true }
-  existing.kind == :file and script.looks_like_list(io.read(out).utf8_lossy())
+fn is_empty_or_svg(path: Path) -> Bool {
+  file = io.open(path)
+  opening = file.read_exact(0, 4) else return file.size() == 0
+  opening == "<svg".bytes
+}
+
+// A device or a pipe holds nothing to lose, unless it's where the list came from.
+fn may_overwrite(out: Path, input: Input) -> Bool {
+  existing = io.stat(out) else return true
+  if input.source is some(source) and source.is_same_file(existing) { return false }
+  if existing.kind != :file { return true }
+  is_empty_or_svg(out) catch e { fail Failure.read_failed("{e}") }
 }
 
 fn Input.parse(self) -> script.Script {
@@ -80,7 +87,10 @@ fn Input.parse(self) -> script.Script {
 
 fn save_animation(out: cli.File?, input: Input, board: Storyboard, lesson: Timeline) {
   svg = slide.draw(board, lesson)
-  if out is some(file) and would_overwrite_list(file.path(), input) { fail Failure.out_is_list }
+  if out is some(file) and not may_overwrite(file.path(), input) {
+    fail Failure.not_svg(file.path().display())
+  }
+
   io.save_or_print(out?.path(), add => add(svg))
   if out is not none { io.write_stdout(sheet.write(board, lesson, :animation)) }
 }
@@ -180,7 +190,7 @@ fn main() -> u8 {
   run(options) catch failure {
     return match failure {
       :bad_script(message) => report(1, message)
-      :out_is_list => report(2, "--out would overwrite the list of operations")
+      :not_svg(path) => report(2, "--out would overwrite what doesn't begin with <svg: {path}")
       :not_slides(paths) =>
         report(2, "--steps would replace or remove what it didn't make: {paths.join(", ")}")
       :read_failed(message) => report(2, message)

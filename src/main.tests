@@ -36,7 +36,7 @@ test "--out saves the SVG, but never over the list of operations" with scenarios
 
     expect run_command("-c 3 in -o ./in") == CommandResult {
       exit_code: 2,
-      stderr: "rebalance: --out would overwrite the list of operations\n",
+      stderr: "rebalance: --out would overwrite what doesn't begin with <svg: ./in\n",
     }
 
     expect read_file("in") == "insert 1 2\n"
@@ -76,13 +76,48 @@ test "a file of operations survives --out, whatever the program is given to read
   })
 }
 
-test "--out replaces an earlier SVG, an empty file or some other text" with scenarios {
+test "--out replaces an earlier SVG or an empty file, but no other text" with scenarios {
   with_tool(() => {
-    for earlier in [run_command("-c 2", input: "insert 9").stdout, "", "# To do\nPlease insert 1"] {
+    for earlier in [run_command("-c 2", input: "insert 9").stdout, ""] {
       write_file("tree.svg", earlier)
       expect run_command("-c 3 in -o tree.svg").exit_code == 0
       expect read_file("tree.svg") == run_command("-c 3 in").stdout
     }
+
+    write_file("tree.svg", "# To do\nPlease insert 1")
+    expect run_command("-c 3 in -o tree.svg").exit_code == 2
+    expect read_file("tree.svg") == "# To do\nPlease insert 1"
+  })
+}
+
+test "--out replaces another program's SVG, unless it can't be read" with scenarios {
+  drawing = "<svg xmlns='http://www.w3.org/2000/svg'><title>Last week</title></svg>\n"
+  handout = """
+    The animation takes 0:45. A node holds 1 to 2 keys, and * marks the one to repair.
+
+    1. Insert 3 (at 0:20)
+
+         [1 2 3]*
+
+       Which key will move up out of the overfull leaf?
+       How many nodes will split, and will the tree get taller?
+
+    Answers
+    1. 2 moved up. 1 node split, and the tree got taller.
+
+    """
+
+  with_tool(() => {
+    write_file("old.svg", drawing)
+    main_host().run_function(() => file_details.chmod("old.svg", 0o200))
+    unread = run_command("-c 2 --out old.svg", input: "insert 1 2 3\n")
+    expect unread.exit_code == 2 and unread.stderr.contains("old.svg")
+    main_host().run_function(() => file_details.chmod("old.svg", 0o644))
+    expect read_file("old.svg") == drawing
+
+    expect run_command("-c 2 --out old.svg", input: "insert 1 2 3\n")
+      == CommandResult { stdout: handout }
+    expect read_file("old.svg") == run_command("-c 2", input: "insert 1 2 3\n").stdout
   })
 }
 

@@ -91,15 +91,6 @@ fn Word.heading(self) -> Heading {
   heading_named(@text) else fail @mistake(:unknown_word(@text))
 }
 
-// This goes by the first word, so that a list with a mistake in it still counts.
-pub fn looks_like_list(text: Str) -> Bool {
-  for line in lines_of(text) {
-    if words_on(line) is [first, ..] { return heading_named(first) is not none }
-  }
-
-  false
-}
-
 pub fn parse(text: Str) -> Script {
   words = words_of(text)
   var script = Script {}, heading: Heading? = none

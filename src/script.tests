@@ -47,7 +47,7 @@ test "however lines end, a comment hides only its own, and each is counted once"
 
   expect parse(text) == Script { operations: lines.map(line => line.operation) }
   expect complaint("{text}oops").starts_with("line {lines.size + 1}: ")
-  expect looks_like_list("# Week 3{each(LineEnd.all).characters}{text}") == not lines.is_empty()
+  expect parse("# Week 3{each(LineEnd.all).characters}{text}") == parse(text)
 }
 
 test "each mistake is reported with its line" {

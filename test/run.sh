@@ -32,6 +32,23 @@ cat lesson.txt | "$PROGRAM" -c 2 -o lesson.txt 2> error.txt || code=$?
 cmp lesson.txt kept.txt
 test "$code" = 2
 
+# Devices and pipes are written to, apart from the pipe that the list came from.
+"$PROGRAM" -c 2 lesson.txt -o /dev/null | cmp - handout.txt
+cat lesson.svg handout.txt > both.txt
+"$PROGRAM" -c 2 lesson.txt -o /dev/stdout | cmp - both.txt
+"$PROGRAM" -c 2 lesson.txt -o /dev/stdout > printed.txt
+cmp printed.txt both.txt
+
+mkfifo pipe
+"$PROGRAM" -c 2 lesson.txt -o pipe > printed.txt &
+cmp pipe lesson.svg
+wait $!
+
+cat lesson.txt > pipe &
+code=0
+"$PROGRAM" -c 2 pipe -o pipe 2> error.txt || code=$?
+test "$code" = 2
+
 # An empty list, and the most extreme numbers.
 "$PROGRAM" -c 2 < /dev/null > empty.svg
 test "$(count_keys empty.svg)" = 0
