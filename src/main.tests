@@ -357,6 +357,25 @@ test "--steps names a drawing that has a slide's name, and changes nothing" with
   })
 }
 
+test "--steps names her marked copy of a slide, and changes nothing" with scenarios {
+  with_tool(() => {
+    hers = """
+      <svg xmlns='http://www.w3.org/2000/svg'><title>My copy</title>
+      <!-- rebalance: generated slide -->
+      </svg>
+
+      """
+
+    write_file("talk/step-5.svg", hers)
+    refused = run_command("-c 2 --steps talk", input: one_split)
+    expect names_in("talk") == ["step-5.svg"] and read_file("talk/step-5.svg") == hers
+    expect refused == CommandResult {
+      exit_code: 2,
+      stderr: "rebalance: --steps would replace or remove what it didn't make: talk/step-5.svg\n",
+    }
+  })
+}
+
 test "--steps with --out, or with a mistake in the list, creates nothing" with scenarios {
   with_tool(() => {
     for list in [one_split, "insert x"] {
