@@ -465,6 +465,37 @@ test "a run leaves its own slides and all that has another name, or else changes
   })
 }
 
+type StepNumber = Int where 0 <= it <= 1200
+type Width = Int where 1 <= it <= 5
+
+// A lesson numbers its steps from 1, and pads them to three digits, or to as many as its last has.
+fn could_be_written(digits: Str) -> Bool {
+  [999, 9999, 99_999].any(last => {
+    (digits.to_int() is some(number) and 1 <= number <= last) and digits.size == "{last}".size
+  })
+}
+
+test "a marked file is changed or removed only if some lesson has a step of that name" (
+  numbers: List<(StepNumber, Width)>,
+) with scenarios {
+  with_tool(() => {
+    _ = run_command("-c 2 --steps talk", input: "start 5")
+    marked = read_file("talk/step-001.svg") else panic("it was just saved")
+    planted = numbers.map(((number, width)) => number.zero_pad(width))
+    for digits in planted { write_file("talk/step-{digits}.svg", marked) }
+
+    before = files_in("talk")
+    outcome = run_command("-c 2 --steps talk", input: "search 1")
+    hers = planted.filter(digits => not could_be_written(digits))
+    if hers.is_empty() {
+      expect outcome.exit_code == 0 and names_in("talk") == ["contents.svg"] + step_names(2)
+    } else {
+      expect outcome.exit_code == 2 and outcome.stdout == "" and files_in("talk") == before
+      expect hers.all(digits => outcome.stderr.contains("talk/step-{digits}.svg"))
+    }
+  })
+}
+
 test "on a disk that ignores case, her Contents.svg isn't replaced" with scenarios {
   with_tool(() => {
     main_host().edit_disk(disk => disk.ignores_case = true)
