@@ -5,6 +5,10 @@
   can spare a key? The ticket says that it "turns to the right one, both to borrow and to merge",
   but SPEC.md and rule 3 forbid that merge. So it borrows from the left, which mirrors `left` and
   fits the hint "If either neighbor would do". A book that never looks left gets another tree there.
+- Is a marked `step-000.svg` the program's? The ticket says that "a marked copy with three digits or
+  more" is, but also that `--steps` never removes "a file whose name it couldn't have written", and
+  steps are numbered from 1. Keeping it loses nothing, so a number that's all zeros is refused, as
+  `step-5.svg` is.
 
 ## Rules that must always hold
 1. After every operation the keys are in order, and they're the ones that were inserted and not
@@ -21,7 +25,8 @@
 9. No step goes on until she asks. A question's slide doesn't give away its answer, and no step's
    file holds anything of a later step, even hidden.
 10. After a run with `--steps` succeeds, the folder's slides are that lesson's alone, and every link
-    leads to the right one. No file there that the program didn't make is ever changed or removed.
+    leads to the right one. No file there that the program didn't make is ever changed or removed,
+    and nor is one whose name it couldn't have written.
 11. `--out` never changes a file that has something in it and doesn't begin as an SVG.
 
 ## Other rules
@@ -71,7 +76,8 @@
 - The handout says "The lesson has 56 steps.", and gives each question's own step for its time.
 - Anything with a slide's name that isn't a plain file with the mark is named, and the run changes
   nothing and exits with 2. That includes a symbolic link to a slide, and a file that can't be read.
-  The mark counts wherever it is in a file.
+  The mark counts wherever it is in a file. On a disk that ignores case, `Contents.svg` is the same
+  name as `contents.svg`.
 - `--steps` with `--out` is refused with 2, before the list is read. Neither that nor a mistake in
   the list creates or changes anything.
 - Runs on the same folder take turns. One that fails or is killed as it writes may leave whole

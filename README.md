@@ -61,7 +61,9 @@ exist. Another run replaces the earlier slides and removes those left over. A sl
 Each slide has the mark `<!-- rebalance: generated slide -->`. **A slide that you edit by hand is
 replaced, or removed, while it keeps the mark.** To keep your edit, save it under another kind of
 name. If anything has a slide's name and isn't a plain file with the mark, the program names it,
-changes nothing and exits with 2.
+changes nothing and exits with 2. It does the same for a number that it never writes, even with the
+mark: one with fewer than three digits, as in `step-5.svg`, or one that's all zeros. **Any other
+marked copy with three digits or more, such as `step-105.svg`, still counts as the program's.**
 
 Every slide holds the whole tree, so a folder is much larger than the animation: 45 insertions make
 3 MB, 200 make 55 MB, and 1,500 make 3.8 GB.
@@ -103,11 +105,11 @@ replaced, and what a refusal says, are only tested.
 Of saving slides with `--steps`:
 - A file is saved or removed only if the latest look at its name found nothing, or a plain file with
   the mark. Another program could still put a file there just after that look.
-- Only a file with a slide's name is ever removed.
+- A file is saved or removed only under a name that the program counts as its own.
 - Saving doesn't begin if the list was refused, or if `--out` is given too.
 
-What counts as the mark, a slide's name or a mistake in the list is only tested. So is that nothing
-is saved under another kind of name, and that a refused run creates and changes nothing.
+What counts as the mark, the program's own name or a mistake in the list is only tested. So is that
+a refused run creates and changes nothing.
 
 ## What's checked on every run
 Each scene of an operation holds each stored key exactly once, and its last scene is the proved

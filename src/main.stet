@@ -95,7 +95,8 @@ fn save_animation(out: cli.File?, input: Input, board: Storyboard, lesson: Timel
   if out is not none { io.write_stdout(sheet.write(board, lesson, :animation)) }
 }
 
-// Whether the name is free, or is that of a plain file with the mark. This follows no link.
+// Whether it's one of the program's own names, and is free or is that of a plain file with the
+// mark. This follows no link.
 fn is_replaceable(folder: io.Folder, name: Str) -> Bool {
   claim if succeeds and result {
     io.Folder.stat(_, name) returned none
@@ -103,6 +104,7 @@ fn is_replaceable(folder: io.Folder, name: Str) -> Bool {
         and any io.Folder.read(_, seen) returned bytes { seen == name and steps.has_mark(bytes) })
   }
 
+  if not steps.is_own_name(name) { return false }
   existing = folder.stat(name) else return true
   if existing.kind != :file { return false }
   steps.has_mark(folder.read(name) catch e { fail Failure.read_failed("{e}") })
@@ -125,7 +127,8 @@ fn save_steps(path: Path, board: Storyboard, lesson: Timeline) {
     refuse_others_files returned _ and last is_replaceable(_, name) returned true
   }
 
-  claim before io.Folder.remove(_, name) { steps.is_slide_name(name) }
+  claim before io.Folder.save(_, name) { steps.is_own_name(name) }
+  claim before io.Folder.remove(_, name) { steps.is_own_name(name) }
   claim never uses files except [
     files.read,
     file_details.make_folder,

@@ -408,16 +408,17 @@ test "--steps can be the working folder" with scenarios {
   })
 }
 
-// The first four are slides' names, and a lesson of two steps uses the first two.
-table Place | file: Str          | is_slide: Bool {
-  contents  | "contents.svg"     | true
-  reused    | "step-002.svg"     | true
-  later     | "step-003.svg"     | true
-  unpadded  | "step-2.svg"       | true
-  backup    | "step-002.svg.bak" | false
-  lettered  | "step-002a.svg"    | false
-  capital   | "Contents.svg"     | false
-  below     | "old/step-003.svg" | false
+// A lesson of two steps uses the first two, and a longer one the third.
+table Place | file: Str          | is_slide: Bool | is_own: Bool {
+  contents  | "contents.svg"     | true           | true
+  reused    | "step-002.svg"     | true           | true
+  later     | "step-003.svg"     | true           | true
+  unpadded  | "step-2.svg"       | true           | false
+  zero      | "step-000.svg"     | true           | false
+  backup    | "step-002.svg.bak" | false          | false
+  lettered  | "step-002a.svg"    | false          | false
+  capital   | "Contents.svg"     | false          | false
+  below     | "old/step-003.svg" | false          | false
 }
 
 table Holding | has_mark: Bool {
@@ -451,7 +452,7 @@ test "a run leaves its own slides and all that has another name, or else changes
       bytes = bytes_for(holding, read_file("old/step-001.svg") else panic("it was just saved"))
       write_file("talk/{place.file}", bytes)
       if not place.is_slide { expected[place.file] = bytes }
-      if place.is_slide and not holding.has_mark { strangers.push(place.file) }
+      if place.is_slide and not (place.is_own and holding.has_mark) { strangers.push(place.file) }
     }
 
     before = files_in("talk")

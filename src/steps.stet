@@ -14,14 +14,25 @@ const own_mark = "<!-- rebalance: generated slide -->"
 // An editor may have moved the mark, so it counts wherever it is.
 pub fn has_mark(file: [u8]) -> Bool { file.contains(own_mark) }
 
-pub fn is_slide_name(name: Str) -> Bool {
-  if name == contents_name { return true }
-  digits = name.strip_prefix("step-")?.strip_suffix(".svg") else return false
-  not digits.is_empty() and digits.bytes.all(byte => byte.is_digit())
+const min_digits = 3
+
+fn digits_in(name: Str) -> Str? {
+  digits = try name.strip_prefix("step-")?.strip_suffix(".svg")
+  if digits.is_empty() or not digits.bytes.all(byte => byte.is_digit()) { return none }
+  digits
+}
+
+// Whether a file of this name would pass for a slide, whoever named it.
+pub fn is_slide_name(name: Str) -> Bool { name == contents_name or digits_in(name) is not none }
+
+// Whether some lesson has a file of this name. None has step-5.svg, or step-000.svg.
+pub fn is_own_name(name: Str) -> Bool {
+  digits = digits_in(name) else return name == contents_name
+  digits.size >= min_digits and digits.bytes.any(byte => byte != '0')
 }
 
 fn step_name(number: Int, count: Size) -> Text {
-  "step-{number.zero_pad(max(3, "{count}".size))}.svg"
+  "step-{number.zero_pad(max(min_digits, "{count}".size))}.svg"
 }
 
 pub fn file_names(lesson: Timeline) -> List<Text> {

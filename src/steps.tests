@@ -30,6 +30,25 @@ test is_slide_name {
   "contents.svg~"                    => false
 }
 
+test is_own_name {
+  "contents.svg"                     => true
+  "step-001.svg"                     => true
+  "step-0005.svg"                    => true
+  "step-100.svg"                     => true
+  "step-99999999999999999999999.svg" => true
+  "step-5.svg"                       => false
+  "step-99.svg"                      => false
+  "step-000.svg"                     => false
+  "step-00000.svg"                   => false
+  "step-001a.svg"                    => false
+  "Step-001.svg"                     => false
+}
+
+test "a name that the program writes is a slide's, and its own" (earlier: u16, later: u32) {
+  name = step_name(Int(earlier) + 1, Int(earlier) + 1 + Int(later))
+  expect is_slide_name(name) and is_own_name(name)
+}
+
 // One lesson, drawn both ways.
 data Deck { lesson: Timeline, animation: Text, files: Map<Text, Text> }
 
