@@ -388,6 +388,22 @@ test "--steps with --out, or with a mistake in the list, creates nothing" with s
   })
 }
 
+test "an empty pipe leaves the saved lesson as it was, and makes no folder" with scenarios {
+  with_tool(() => {
+    _ = run_command("-c 2 --steps talk", input: one_split)
+    _ = run_command("-c 2 --out talk/whole.svg", input: one_split)
+    before = files_in("talk")
+    for target in ["--steps talk", "--out talk/whole.svg", "--steps new"] {
+      refused = run_command("-c 2 {target}", input: "")
+      expect names_in("talk") == before.keys().sorted() and files_in("talk") == before
+      expect refused
+        == CommandResult { exit_code: 1, stderr: "rebalance: the list of operations is empty\n" }
+    }
+
+    expect not has_folder("new")
+  })
+}
+
 test "--speed paces a step's move, and --pause changes nothing" with scenarios {
   with_tool(() => {
     plain = run_command("-c 2 --steps plain", input: one_split)
