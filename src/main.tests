@@ -4,6 +4,7 @@ import server/scenarios {
 }
 import ./picture
 import ./player { Movie }
+import ./samples
 import ./script { Operation }
 
 fn with_tool(scene: fn()) {
@@ -401,6 +402,42 @@ test "an empty pipe leaves the saved lesson as it was, and makes no folder" with
     }
 
     expect not has_folder("new")
+  })
+}
+
+table Output    | options: Str {
+  printed       | ""
+  new_animation | "--out talk/new.svg"
+  old_animation | "--out talk/whole.svg"
+  other_file    | "--out talk/notes.txt"
+  new_slides    | "--steps new"
+  old_slides    | "--steps talk"
+}
+
+test "a list with nothing to see in it changes nothing, and one with a comment is a lesson" (
+  picks: List<u8>,
+  output: Output,
+  is_piped: Bool,
+) with scenarios {
+  blank = samples.spell(picks, "{samples.spaces}{samples.line_ends}\u{feff}")
+  with_tool(() => {
+    _ = run_command("-c 2 --steps talk", input: "start 5")
+    _ = run_command("-c 2 --out talk/whole.svg", input: "start 5")
+    write_file("talk/notes.txt", "hers")
+    write_file("blank", blank)
+    before = files_in("talk")
+
+    refused = if is_piped {
+      run_command("-c 2 {output.options}", input: blank)
+    } else {
+      run_command("-c 2 {output.options} blank")
+    }
+
+    expect refused.exit_code == 1 and refused.stdout == "" and refused.stderr.contains("is empty")
+    expect files_in("talk") == before and not has_folder("new")
+
+    expect run_command("-c 2 {output.options}", input: "\u{feff} \n#\n").exit_code
+      == if output == :other_file { 2 } else { 0 }
   })
 }
 

@@ -27,3 +27,15 @@ pub fn Sample.script(self, length: Size) -> Script {
 
   script
 }
+
+// Unicode's White_Space, from its PropList.txt, apart from the characters that end a line.
+pub const spaces = "\t \u{a0}\u{1680}\u{2000}\u{2001}\u{2002}\u{2003}\u{2004}\u{2005}\u{2006}"
+  + "\u{2007}\u{2008}\u{2009}\u{200a}\u{202f}\u{205f}\u{3000}"
+
+pub const line_ends = "\n\u{b}\u{c}\r\u{85}\u{2028}\u{2029}"
+
+// Makes a text with one of the characters for each pick.
+pub fn spell(picks: [u8], characters: Str) -> Text {
+  choices = characters.char_list()
+  picks.map(pick => "{choices[Int(pick) % choices.size]}").join("")
+}
