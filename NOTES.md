@@ -45,6 +45,8 @@
   nothing.
 - Keys are 64-bit integers. `start` inserts its keys in the order given, off screen.
 - A line of the list, and so a comment, ends at any of Unicode's line breaks, such as a lone CR.
+- A list with nothing but white space and byte order marks is refused as empty, with 1, and nothing
+  is created or changed. A comment, a comma or a semicolon is enough to make it a lesson.
 - The leaves stay on one line, so the tree grows and shrinks at the top.
 - Least movement is judged a scene at a time, from the leaves up. The keys in the leaves that a
   scene doesn't change move the least total distance that makes room. A node above them then moves

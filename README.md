@@ -29,8 +29,11 @@ can also write to a device or a pipe. A mistake in the list is reported first.
 The list comes from a file or standard input. It has the words `insert`, `delete` and `search`, each
 followed by one or more whole numbers. An opening `start` gives keys that are already in the tree.
 Commas and line breaks are optional, and `#` begins a comment. A comma always separates keys, so
-write 1000 and not 1,000. The exit code is 1 for a mistake in the list, 2 for a bad option or an
-unreadable file, and 3 if the output can't be written.
+write 1000 and not 1,000. A list with nothing in it but white space is a mistake, so a mistyped name
+in a pipe can't wipe a lesson. A list of just a comment gives an empty tree.
+
+The exit code is 1 for a mistake in the list, 2 for a bad option or a file that can't be read or
+mustn't be replaced, and 3 if the output can't be written.
 
 Use `--neighbor right` to match a textbook that tries the right neighbor first. It holds for borrows
 and merges at every level, and the hint in a deletion's question names it. With either side, a node

@@ -82,6 +82,7 @@ fn may_overwrite(out: Path, input: Input) -> Bool {
 
 fn Input.parse(self) -> script.Script {
   text = @bytes.utf8() else fail Failure.bad_script("the list of operations isn't UTF-8 text")
+  if script.is_blank(text) { fail Failure.bad_script("the list of operations is empty") }
   script.parse(text) catch mistake { fail Failure.bad_script(mistake.message()) }
 }
 

@@ -72,7 +72,8 @@ test "a file of operations survives --out, whatever the program is given to read
     for (file, piped) in [("list", ""), ("in", ""), ("", list[..]), ("", lines[0][..]), ("", "")] {
       exit_code = run_command("-c 2 -o list {file}", input: piped).exit_code
       is_misread = dressing == :unfinished and (file == "list" or piped == list)
-      expect read_file("list") == list and exit_code == if is_misread { 1 } else { 2 }
+      is_empty = file == "" and piped == ""
+      expect read_file("list") == list and exit_code == if is_misread or is_empty { 1 } else { 2 }
     }
   })
 }

@@ -91,6 +91,11 @@ fn Word.heading(self) -> Heading {
   heading_named(@text) else fail @mistake(:unknown_word(@text))
 }
 
+// Whether there's nothing but white space and byte order marks. A comment is something.
+pub fn is_blank(text: Str) -> Bool {
+  text.chars.all(char => char.is_space() or char == '\u{feff}')
+}
+
 pub fn parse(text: Str) -> Script {
   words = words_of(text)
   var script = Script {}, heading: Heading? = none

@@ -49,8 +49,13 @@ code=0
 "$PROGRAM" -c 2 pipe -o pipe 2> error.txt || code=$?
 test "$code" = 2
 
-# An empty list, and the most extreme numbers.
-"$PROGRAM" -c 2 < /dev/null > empty.svg
+# An empty list, one with no operations, and the most extreme numbers.
+code=0
+"$PROGRAM" -c 2 < /dev/null > empty.svg 2> error.txt || code=$?
+test "$code" = 1
+test ! -s empty.svg
+grep -q 'is empty' error.txt
+echo '# nothing yet' | "$PROGRAM" -c 2 > empty.svg
 test "$(count_keys empty.svg)" = 0
 largest=9223372036854775807
 echo "insert $largest -9223372036854775808 0" | "$PROGRAM" -c $largest --questions $largest > wide.svg
