@@ -584,6 +584,31 @@ test "a slide that can't be read gives 2, and a folder that can't be written giv
   })
 }
 
+const unfinished =
+  "rebalance: The slides are unfinished, and may be mixed with an earlier lesson's. Run it again.\n"
+
+test "a run that fails partway says that the slides are unfinished" with scenarios {
+  with_tool(() => {
+    _ = run_command("-c 2 --steps fresh", input: one_split)
+    _ = run_command("-c 2 --steps talk", input: tour)
+    sixth = read_file("fresh/step-006.svg") else panic("it was just saved")
+    main_host().edit_disk(disk => disk.max_file_size = sixth.size - 1)
+    expect run_command("-c 2 --steps talk", input: one_split) == CommandResult {
+      exit_code: 3,
+      stderr: "rebalance: \"talk/step-006.svg\": it's too large\n{unfinished}",
+    }
+
+    before = files_in("talk")
+    main_host().edit_disk(disk => disk.max_file_size = 100)
+    expect run_command("-c 2 --steps talk", input: tour) == CommandResult {
+      exit_code: 3,
+      stderr: "rebalance: \"talk/step-001.svg\": it's too large\n",
+    }
+
+    expect files_in("talk") == before
+  })
+}
+
 test "two runs on one folder leave the slides of one lesson" with scenarios {
   with_tool(() => {
     scenarios.check_concurrent(
