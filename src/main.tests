@@ -609,6 +609,43 @@ test "a run that fails partway says that the slides are unfinished" with scenari
   })
 }
 
+// A failed save may leave a hidden file, which isn't a slide.
+fn slides_in(folder: Str) -> Map<Text, List<u8>> {
+  var files = files_in(folder)
+  files.retain((name, _) => not name.starts_with("."))
+  files
+}
+
+test "whichever call to the disk fails, the slides are called unfinished just if any changed"
+    with scenarios {
+  has_earlier_lesson = each(true, false)
+  burst = each(1, 2, 1000)  // This many calls fail in a row.
+  with_tool(() => {
+    for working_calls in 0..1000 {
+      folder = "talk{working_calls}"
+      if has_earlier_lesson {
+        _ = run_command("-c 2 --steps {folder}", input: "search 1 2 3")
+      }
+
+      before = slides_in(folder)
+
+      faults = [working_calls] + List.filled(burst - 1, 0)
+      main_host().edit_disk(disk => disk.failing_calls = faults)
+      outcome = run_command("-c 3 --steps {folder}", input: "search 1")
+      unused = main_host().edit_disk(disk => replace(edit disk.failing_calls, []))
+
+      is_spoiled = outcome.exit_code != 0 and slides_in(folder) != before
+      is_warned = outcome.stderr.ends_with(unfinished)
+
+      // A disk that goes on failing may not say whether the first slide was saved.
+      expect is_warned == is_spoiled or (is_warned and burst > 1)
+      if unused.size == burst { return }
+    }
+
+    panic("the run never got to its end")
+  })
+}
+
 test "two runs on one folder leave the slides of one lesson" with scenarios {
   with_tool(() => {
     scenarios.check_concurrent(
