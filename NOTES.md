@@ -28,6 +28,7 @@
     leads to the right one. No file there that the program didn't make is ever changed or removed,
     and nor is one whose name it couldn't have written.
 11. `--out` never changes a file that has something in it and doesn't begin as an SVG.
+12. A run that fails while saving slides leaves them as they were, or says that it hasn't.
 
 ## Other rules
 - Capacity counts keys, so capacity 2 is a 2-3 tree. A node other than the root is short below half
@@ -85,3 +86,6 @@
 - Runs on the same folder take turns. One that fails or is killed as it writes may leave whole
   slides of both lessons, which the next run puts right. A kill may also leave one hidden,
   unfinished file, which goes when that slide is next saved.
+- "The slides are unfinished" is a line of its own, after the failure's. It's also given if the first
+  slide's save fails and the disk can't say whether it took effect. It isn't given if every slide
+  was saved and only the handout couldn't be printed, and a run that's killed says nothing.

@@ -68,6 +68,10 @@ changes nothing and exits with 2. It does the same for a number that it never wr
 mark: one with fewer than three digits, as in `step-5.svg`, or one that's all zeros. **Any other
 marked copy with three digits or more, such as `step-105.svg`, still counts as the program's.**
 
+If a run fails after it has saved or removed a slide, as on a full disk, it adds: "The slides are
+unfinished, and may be mixed with an earlier lesson's. Run it again." A run that changed no slide
+doesn't say that.
+
 Every slide holds the whole tree, so a folder is much larger than the animation: 45 insertions make
 3 MB, 200 make 55 MB, and 1,500 make 3.8 GB.
 
@@ -110,9 +114,13 @@ Of saving slides with `--steps`:
   the mark. Another program could still put a file there just after that look.
 - A file is saved or removed only under a name that the program counts as its own.
 - Saving doesn't begin if the list was refused, or if `--out` is given too.
+- If saving fails once a slide has been saved, or a removal has begun, the failure is marked as
+  unfinished.
 
 What counts as the mark, the program's own name or a mistake in the list is only tested. So is that
-a refused run creates and changes nothing.
+a refused run creates and changes nothing. It's also only tested that an unfinished run prints its
+warning, that one which changed no slide doesn't, and that a save counts if it fails with its file
+already in place.
 
 ## What's checked on every run
 Each scene of an operation holds each stored key exactly once, and its last scene is the proved

@@ -38,6 +38,7 @@ type Failure =
   | not_slides(paths: List<Text>)
   | read_failed(Text)
   | write_failed(Text)
+  | unfinished(cause: Failure)  // Some slides had been changed by then.
 
 // --out changes no plain file that has something in it and doesn't begin as an SVG.
 claim before io.save_or_print(out) {
@@ -118,6 +119,33 @@ fn refuse_others_files(folder: io.Folder, names: [Text]) {
   }
 }
 
+// A long lesson takes a while to write, so each name is checked again when its turn comes.
+fn replace_slides(
+  folder: io.Folder,
+  board: Storyboard,
+  lesson: Timeline,
+  left_over: [Text],
+  edit has_changed: Bool,
+) {
+  steps.draw(board, lesson, (name, svg) => {
+    earlier = folder.stat(name)
+    if not is_replaceable(folder, name) { fail Failure.not_slides([folder.name_of(name)]) }
+    folder.save(name, svg) catch e {
+      // A save can fail with its file already in place. If there's no telling, assume that it is.
+      if (folder.stat(name) != earlier) catch _ { true } { has_changed = true }
+      fail e
+    }
+
+    has_changed = true
+  })
+
+  for name in left_over {
+    if not is_replaceable(folder, name) { fail Failure.not_slides([folder.name_of(name)]) }
+    has_changed = true
+    folder.remove(name)
+  }
+}
+
 fn save_steps(path: Path, board: Storyboard, lesson: Timeline) {
   // Nothing is replaced or removed until the whole folder has passed, and then that very name has.
   claim before io.Folder.save(_, name) {
@@ -130,6 +158,12 @@ fn save_steps(path: Path, board: Storyboard, lesson: Timeline) {
 
   claim before io.Folder.save(_, name) { steps.is_own_name(name) }
   claim before io.Folder.remove(_, name) { steps.is_own_name(name) }
+
+  // A run that fails once it has saved or removed a slide says so.
+  claim if fails and (io.Folder.save returned _ or io.Folder.remove called) {
+    fails Failure.unfinished(_)
+  }
+
   claim never uses files except [
     files.read,
     file_details.make_folder,
@@ -153,15 +187,14 @@ fn save_steps(path: Path, board: Storyboard, lesson: Timeline) {
   left_over = folder.list_names().filter(name => steps.is_slide_name(name) and not wanted.has(name))
   refuse_others_files(folder, names + left_over)
 
-  // A long lesson takes a while to write, so each name is checked again when its turn comes.
-  steps.draw(board, lesson, (name, svg) => {
-    if not is_replaceable(folder, name) { fail Failure.not_slides([folder.name_of(name)]) }
-    folder.save(name, svg)
-  })
+  var has_changed = false
+  replace_slides(folder, board, lesson, left_over, edit has_changed) catch e {
+    cause: Failure = match e {
+      Failure(failure) => failure
+      io.Error(error) => :write_failed("{error}")
+    }
 
-  for name in left_over {
-    if not is_replaceable(folder, name) { fail Failure.not_slides([folder.name_of(name)]) }
-    folder.remove(name)
+    fail if has_changed { Failure.unfinished(cause) } else { cause }
   }
 }
 
@@ -189,18 +222,26 @@ fn report(exit_code: u8, message: Str) -> u8 {
   io.report(exit_code, "rebalance: {system.unquoted_line(message)}")
 }
 
-fn main() -> u8 {
-  options = cli.read<Options>("rebalance") catch e { return cli.report(e) }
-  run(options) catch failure {
-    return match failure {
-      :bad_script(message) => report(1, message)
-      :not_svg(path) => report(2, "--out would overwrite what doesn't begin with <svg: {path}")
-      :not_slides(paths) =>
-        report(2, "--steps would replace or remove what it didn't make: {paths.join(", ")}")
-      :read_failed(message) => report(2, message)
-      :write_failed(message) => report(3, message)
+fn Failure.report(self) -> u8 {
+  match self {
+    :bad_script(message) => report(1, message)
+    :not_svg(path) => report(2, "--out would overwrite what doesn't begin with <svg: {path}")
+    :not_slides(paths) =>
+      report(2, "--steps would replace or remove what it didn't make: {paths.join(", ")}")
+    :read_failed(message) => report(2, message)
+    :write_failed(message) => report(3, message)
+    :unfinished(cause) => {
+      exit_code = cause.report()
+      report(
+        exit_code,
+        "The slides are unfinished, and may be mixed with an earlier lesson's. Run it again.",
+      )
     }
   }
+}
 
+fn main() -> u8 {
+  options = cli.read<Options>("rebalance") catch e { return cli.report(e) }
+  run(options) catch failure { return failure.report() }
   0
 }

@@ -2,6 +2,7 @@
 import server/scenarios {
   CommandResult, main_host, read_file, read_file_bytes, run_command, write_file,
 }
+import sim
 import ./picture
 import ./player { Movie }
 import ./samples
@@ -643,6 +644,40 @@ test "whichever call to the disk fails, the slides are called unfinished just if
     }
 
     panic("the run never got to its end")
+  })
+}
+
+test "a run that meets a new file of hers keeps its 2, and says if it had changed any slide"
+    with scenarios {
+  with_tool(() => {
+    var warnings = Set<Bool>()
+    for operation in 1..1000 {
+      folder = "talk{operation}"
+      _ = run_command("-c 2 --steps {folder}", input: "search 1 2 3")
+      var before = slides_in(folder)
+      before["step-004.svg"] = copy "hers".bytes
+
+      (outcome, planted) = sim.pause_at_file_operation(
+        operation,
+        1m,
+        () => run_command("-c 3 --steps {folder}", input: "search 1"),
+        _ => write_file("{folder}/step-004.svg", "hers"),
+      )
+
+      if planted is none { break }
+      if outcome.exit_code == 0 { continue }  // It came after the last look at that name.
+      is_spoiled = slides_in(folder) != before
+      refusal =
+        "rebalance: --steps would replace or remove what it didn't make: {folder}/step-004.svg\n"
+      expect outcome == CommandResult {
+        exit_code: 2,
+        stderr: if is_spoiled { refusal + unfinished } else { refusal },
+      }
+
+      warnings.add(is_spoiled)
+    }
+
+    expect warnings.size == 2
   })
 }
 

@@ -46,6 +46,20 @@ ln talk/step-002.svg favorite.svg
 echo 'insert 9' | "$PROGRAM" -c 2 --steps talk > handout.txt
 cmp favorite.svg kept/step-002.svg
 
+# A run that fails partway says that the slides are unfinished. The limit lets the first few through.
+code=0
+(ulimit -f 8; "$PROGRAM" -c 2 --steps talk lesson.txt 2> error.txt) || code=$?
+test "$code" = 3
+grep -q 'step-006.svg.*too large' error.txt
+grep -q 'The slides are unfinished' error.txt
+
+# If only the handout is lost, the slides are whole.
+code=0
+"$PROGRAM" -c 2 --steps talk lesson.txt > /dev/full 2> error.txt || code=$?
+test "$code" = 3
+test "$(grep -c unfinished error.txt)" = 0
+check_slides talk 7
+
 # The numbers grow a digit after 999 steps, and lose it again.
 for count in 999 1000 999; do
   seq 2 $count | sed 's/^/search /' | "$PROGRAM" -c 2 --steps talk > handout.txt
