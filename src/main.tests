@@ -193,6 +193,31 @@ test "a capacity is required, and numbers are checked" with scenarios {
   })
 }
 
+test "a pasted list may have any kind of space, and an invisible stray is named" with scenarios {
+  handout = """
+    The lesson has 7 steps. A node holds 1 to 2 keys, and * marks the one to repair.
+
+    1. Insert 6 (step 4)
+
+         [4 5 6]*
+
+       Which key will move up out of the overfull leaf?
+       How many nodes will split, and will the tree get taller?
+
+    Answers
+    1. 5 moved up. 1 node split, and the tree got taller.
+
+    """
+
+  with_tool(() => {
+    pasted = "start\u{a0}4\u{202f}5\u{3000}\ninsert\u{2009}6\u{a0}\n"
+    expect run_command("-c 2 --steps talk", input: pasted) == CommandResult { stdout: handout }
+
+    refused = run_command("-c 2 --steps talk", input: "start 4\ninsert 5\u{200b} 6\n")
+    expect refused.exit_code == 1 and refused.stdout == "" and refused.stderr.contains("U+200B")
+  })
+}
+
 test "a list that isn't text is a mistake" with scenarios {
   with_tool(() => {
     write_file("in", [u8(0xff)])
