@@ -1,3 +1,5 @@
+import ./samples
+
 fn complaint(text: Str) -> Text {
   _ = parse(text) catch mistake { return mistake.message() }
   "accepted"
@@ -48,6 +50,36 @@ test "however lines end, a comment hides only its own, and each is counted once"
   expect parse(text) == Script { operations: lines.map(line => line.operation) }
   expect complaint("{text}oops").starts_with("line {lines.size + 1}: ")
   expect parse("# Week 3{each(LineEnd.all).characters}{text}") == parse(text)
+}
+
+test "any white space separates words as a space does, and ends no line or comment" (
+  operations: List<Operation>,
+  more: List<u8>,
+) {
+  gap = "{each(samples.spaces.char_list())}{samples.spell(more, samples.spaces)}"
+  words = operations.map(operation => "{operation.verb.name}{gap}{operation.key}{gap}")
+  text = "{gap}{words.join("")}"
+  expect parse("{text}#{gap}delete{gap}5") == Script { operations }
+  expect complaint("{text}oops{gap}") == complaint("oops")
+}
+
+// Each would end the word, or begin a comment.
+fn is_break(char: Char) -> Bool { "{samples.spaces}{samples.line_ends},;#".chars.has(char) }
+
+test "an unknown word's message has the code of its first character outside printable ASCII" (
+  chars: List<Char>,
+) {
+  inside = chars.filter(char => not is_break(char))
+  word = "x" + inside.map(char => "{char}").join("")
+  message = complaint("insert 1 {word} 2")
+  plain = "line 1: expected insert, delete, search, start or a whole number, but found \"{word}\""
+  if inside.first_where(char => not (32 <= Int(char) <= 126)) is some(odd) {
+    digits = message.strip_prefix("{plain}, which has U+") else ""
+    expect digits.parse_digits(16) == Int(odd)
+    expect digits.size >= 4 and digits == digits.upper_ascii()
+  } else {
+    expect message == plain
+  }
 }
 
 test "each mistake is reported with its line" {
