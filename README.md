@@ -32,6 +32,10 @@ Commas and line breaks are optional, and `#` begins a comment. A comma always se
 write 1000 and not 1,000. A list with nothing in it but white space is a mistake, so a mistyped name
 in a pipe can't wipe a lesson. A list of just a comment gives an empty tree.
 
+Any of Unicode's white space separates words, so a list can be pasted. If an unknown word has
+characters outside printable ASCII, the message gives the first one's code, such as `U+200B` for a
+zero-width space.
+
 The exit code is 1 for a mistake in the list, 2 for a bad option or a file that can't be read or
 mustn't be replaced, and 3 if the output can't be written.
 

@@ -1,4 +1,5 @@
 // Reads the lecturer's list of operations, such as "start 10 20, insert 30 40, delete 20".
+import unicode
 
 pub table Verb | title: Str {
   insert       | "Insert"
@@ -24,10 +25,16 @@ pub type Problem =
 
 pub data Mistake { line: Int, problem: Problem }
 
+// A character outside printable ASCII may be invisible, or look just like another.
+fn quoted(word: Str) -> Text {
+  odd = word.chars.first_where(char => char is not ' '..='~') else return "\"{word}\""
+  "\"{word}\", which has U+{Int(odd).hex(4).upper_ascii()}"
+}
+
 pub fn Mistake.message(self) -> Text {
   reason: Text = match @problem {
     :unknown_word(word) =>
-      "expected insert, delete, search, start or a whole number, but found \"{word}\""
+      "expected insert, delete, search, start or a whole number, but found {quoted(word)}"
     :key_too_large(word) => "{word} doesn't fit in a 64-bit key"
     :key_without_verb(key) => "{key} needs insert, delete, search or start before it"
     :verb_without_key(word) => "{word} needs at least one key after it"
@@ -49,11 +56,11 @@ fn lines_of(text: Str) -> List<Str> {
   lines
 }
 
-const separators = ascii_set(" \t,;")
+fn is_separator(char: Char) -> Bool { char.is_space() or char is ',' | ';' }
 
 fn words_on(line: Str) -> List<Str> {
   (code, _) = line.cut('#')
-  code.split_in(separators).filter(part => not part.is_empty())
+  unicode.split_where(code, is_separator).filter(part => not part.is_empty())
 }
 
 fn words_of(text: Str) -> List<Word> {

@@ -85,6 +85,9 @@ test "an unknown word's message has the code of its first character outside prin
 test "each mistake is reported with its line" {
   expect complaint("insert 1\n\ninsert 2.5")
     == "line 3: expected insert, delete, search, start or a whole number, but found \"2.5\""
+  expect complaint("insert \u{2212}5\u{200b}").ends_with("\"\u{2212}5\u{200b}\", which has U+2212")
+  expect complaint("insert 5\u{7f}").ends_with("U+007F")
+  expect complaint("\u{1f333}").ends_with("U+1F333")
   expect complaint("insert 9223372036854775808")
     == "line 1: 9223372036854775808 doesn't fit in a 64-bit key"
   expect complaint("5") == "line 1: 5 needs insert, delete, search or start before it"
