@@ -1,10 +1,6 @@
 # Notes
 
 ## Open questions
-- With `--neighbor right`, should a short node merge with its right neighbor when only its left one
-  can spare a key? The ticket says that it "turns to the right one, both to borrow and to merge",
-  but SPEC.md and rule 3 forbid that merge. So it borrows from the left, which mirrors `left` and
-  fits the hint "If either neighbor would do". A book that never looks left gets another tree there.
 - Is a marked `step-000.svg` the program's? The ticket says that "a marked copy with three digits or
   more" is, but also that `--steps` never removes "a file whose name it couldn't have written", and
   steps are numbered from 1. Keeping it loses nothing, so a number that's all zeros is refused, as

@@ -833,6 +833,33 @@ test "with --neighbor right, the last leaf still turns to its left" with scenari
   })
 }
 
+test "with --neighbor right, a node borrows from its left if only that one can spare a key"
+    with scenarios {
+  list = "start 10 20 30 40 50 15\ndelete 30\n"
+  handout = """
+    The lesson has 9 steps. A node holds 1 to 2 keys, and * marks the one to repair.
+
+    1. Delete 30 (step 5)
+
+              [20 40]
+         [10 15] []* [50]
+
+       Will the short leaf borrow or merge, and which key will come down into it?
+       How many levels will need repair, and will the tree get shorter?
+       (If either neighbor would do, it uses the right one.)
+
+    Answers
+    1. It borrowed from its left neighbor, and 20 came down. 1 level needed repair, and the tree kept its height.
+
+    """
+
+  with_tool(() => {
+    expect run_command("-c 2 --neighbor right --steps talk", input: list)
+      == CommandResult { stdout: handout }
+    expect final_tree_in("talk/step-009.svg") == "((10) 15 (20) 40 (50))"
+  })
+}
+
 test "--neighbor right holds above the leaves" with scenarios {
   list = "start 1 2 3 4 5 6 7 8 9 10 11\ndelete 5\ndelete 11\n"
   handout = """
