@@ -5,6 +5,9 @@
   more" is, but also that `--steps` never removes "a file whose name it couldn't have written", and
   steps are numbered from 1. Keeping it loses nothing, so a number that's all zeros is refused, as
   `step-5.svg` is.
+- Should `--out /dev/stdout >> log.txt` add to a log that has text in it? The ticket says that
+  "devices and pipes work as today", but there `/dev/stdout` is a link to a plain file, which rule 11
+  protects. So it's refused with 2. Leaving `--out` off still prints to any file.
 
 ## Rules that must always hold
 1. After every operation the keys are in order, and they're the ones that were inserted and not
@@ -56,10 +59,8 @@
 - A question comes just before the first repair, and its answer just after the last.
 - The animation has no script. It plays once and stays on its last scene, and a viewer that can't
   animate shows the opening.
-- `--out` is also refused with 2 if it names a plain file that can't be read, or the very pipe or
-  device that the list is read from by name.
-- `/dev/stdout` and its like count as the plain file that they lead to, if they lead to one. So
-  `--out /dev/stdout >> log.txt` is refused once the log has text in it.
+- `--out` is also refused with 2 if it names a plain file that can't be read, or the pipe or device
+  that FILE names.
 
 ### With `--steps`
 - The opening, each scene, each question and each answer is one step, numbered from 1. A file's
