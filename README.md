@@ -39,6 +39,9 @@ zero-width space.
 The exit code is 1 for a mistake in the list, 2 for a bad option or a file that can't be read or
 mustn't be replaced, and 3 if the output can't be written.
 
+Capacity counts keys, so capacity 2 is a 2-3 tree. A node other than the root is short if it has
+fewer than half of that, rounded down.
+
 Use `--neighbor right` to match a textbook that tries the right neighbor first. It holds for borrows
 and merges at every level, and the hint in a deletion's question names it. With either side, a node
 whose other neighbor alone can spare a key borrows from that one, and doesn't merge.
@@ -47,6 +50,7 @@ A gold key is the one to watch. A red node needs repair, a green one is helping 
 repaired, and blue marks the path of a search, or a branch that changes parents. The whole tree is
 scaled to fit a 16:9 slide, so it reads best with up to about 40 keys. The file grows with the
 square of the lesson: 45 operations make 0.3 MB, 200 insertions make 4 MB, and 1,500 make 140 MB.
+No lesson is refused for its length.
 
 ## Going step by step
 `--steps DIR` saves the opening, each scene, each question and each answer as `step-001.svg` onward,
