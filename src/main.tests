@@ -3,6 +3,7 @@ import server/scenarios {
   CommandResult, main_host, read_file, read_file_bytes, run_command, write_file,
 }
 import sim
+import ./handouts { deletion_question, insertion_question }
 import ./picture
 import ./player { Movie }
 import ./samples
@@ -102,8 +103,7 @@ test "--out replaces another program's SVG, unless it can't be read" with scenar
 
          [1 2 3]*
 
-       Which key will move up out of the overfull leaf?
-       How many nodes will split, and will the tree get taller?
+       {insertion_question}
 
     Answers
     1. 2 moved up. 1 node split, and the tree got taller.
@@ -201,8 +201,7 @@ test "a pasted list may have any kind of space, and an invisible stray is named"
 
          [4 5 6]*
 
-       Which key will move up out of the overfull leaf?
-       How many nodes will split, and will the tree get taller?
+       {insertion_question}
 
     Answers
     1. 5 moved up. 1 node split, and the tree got taller.
@@ -290,8 +289,7 @@ const tour_handout = """
             [20 40]
        [10] [30] [50 60 70]*
 
-     Which key will move up out of the overfull leaf?
-     How many nodes will split, and will the tree get taller?
+     {insertion_question}
 
   2. Delete 10 (step 28)
 
@@ -299,9 +297,7 @@ const tour_handout = """
         [20]        [60 80]
        []* [30] [50] [70] [90]
 
-     Will the short leaf borrow or merge, and which key will come down into it?
-     How many levels will need repair, and will the tree get shorter?
-     (If either neighbor would do, it uses the left one.)
+     {deletion_question("left")}
 
   3. Delete 60 (step 48)
 
@@ -309,9 +305,7 @@ const tour_handout = """
          [30]     [80]
        [20] []* [70] [90]
 
-     Will the short leaf borrow or merge, and which key will come down into it?
-     How many levels will need repair, and will the tree get shorter?
-     (If either neighbor would do, it uses the left one.)
+     {deletion_question("left")}
 
   Answers
   1. 60 moved up. 2 nodes split, and the tree got taller.
@@ -327,8 +321,7 @@ const one_split_handout = """
 
        [1 2 3]*
 
-     Which key will move up out of the overfull leaf?
-     How many nodes will split, and will the tree get taller?
+     {insertion_question}
 
   Answers
   1. 2 moved up. 1 node split, and the tree got taller.
@@ -749,9 +742,7 @@ test "--neighbor picks the lender if both can spare a key" with scenarios {
                [20 40]
          [10 15] []* [50 60]
 
-       Will the short leaf borrow or merge, and which key will come down into it?
-       How many levels will need repair, and will the tree get shorter?
-       (If either neighbor would do, it uses the right one.)
+       {deletion_question("right")}
 
     Answers
     1. It borrowed from its right neighbor, and 40 came down. 1 level needed repair, and the tree kept its height.
@@ -781,9 +772,7 @@ test "--neighbor right merges to the right, in a saved or printed animation" wit
             [20 40]
          [10] []* [50]
 
-       Will the short leaf borrow or merge, and which key will come down into it?
-       How many levels will need repair, and will the tree get shorter?
-       (If either neighbor would do, it uses the right one.)
+       {deletion_question("right")}
 
     Answers
     1. It merged with its right neighbor, and 40 came down. 1 level needed repair, and the tree kept its height.
@@ -808,18 +797,14 @@ test "with --neighbor right, the last leaf still turns to its left" with scenari
               [20 40]
          [10] [30 35] []*
 
-       Will the short leaf borrow or merge, and which key will come down into it?
-       How many levels will need repair, and will the tree get shorter?
-       (If either neighbor would do, it uses the right one.)
+       {deletion_question("right")}
 
     2. Delete 40 (step 13)
 
             [20 35]
          [10] [30] []*
 
-       Will the short leaf borrow or merge, and which key will come down into it?
-       How many levels will need repair, and will the tree get shorter?
-       (If either neighbor would do, it uses the right one.)
+       {deletion_question("right")}
 
     Answers
     1. It borrowed from its left neighbor, and 40 came down. 1 level needed repair, and the tree kept its height.
@@ -844,9 +829,7 @@ test "with --neighbor right, a node borrows from its left if only that one can s
               [20 40]
          [10 15] []* [50]
 
-       Will the short leaf borrow or merge, and which key will come down into it?
-       How many levels will need repair, and will the tree get shorter?
-       (If either neighbor would do, it uses the right one.)
+       {deletion_question("right")}
 
     Answers
     1. It borrowed from its left neighbor, and 20 came down. 1 level needed repair, and the tree kept its height.
@@ -871,9 +854,7 @@ test "--neighbor right holds above the leaves" with scenarios {
            [2]     [6]    [10]
          [1] [3] []* [7] [9] [11]
 
-       Will the short leaf borrow or merge, and which key will come down into it?
-       How many levels will need repair, and will the tree get shorter?
-       (If either neighbor would do, it uses the right one.)
+       {deletion_question("right")}
 
     2. Delete 11 (step 18)
 
@@ -881,9 +862,7 @@ test "--neighbor right holds above the leaves" with scenarios {
            [2]      [8 10]
          [1] [3] [6 7] [9] []*
 
-       Will the short leaf borrow or merge, and which key will come down into it?
-       How many levels will need repair, and will the tree get shorter?
-       (If either neighbor would do, it uses the right one.)
+       {deletion_question("right")}
 
     Answers
     1. It merged with its right neighbor, and 6 came down. 2 levels needed repair, and the tree kept its height.
@@ -907,9 +886,7 @@ test "--neighbor right holds for larger nodes" with scenarios {
                    [30 50]
          [10 15 20] [40]* [70 80 90]
 
-       Will the short leaf borrow or merge, and which key will come down into it?
-       How many levels will need repair, and will the tree get shorter?
-       (If either neighbor would do, it uses the right one.)
+       {deletion_question("right")}
 
     Answers
     1. It borrowed from its right neighbor, and 50 came down. 1 level needed repair, and the tree kept its height.

@@ -1,3 +1,4 @@
+import ./handouts { deletion_question, insertion_question }
 import ./questions
 import ./samples { Sample }
 import ./script
@@ -16,8 +17,7 @@ test "the sheet has each question with its tree and time, and then the answers" 
              [2 4]
          [1] [3] [5 6 7]*
 
-       Which key will move up out of the overfull leaf?
-       How many nodes will split, and will the tree get taller?
+       {insertion_question}
 
     2. Delete 1 (at 0:53)
 
@@ -25,9 +25,7 @@ test "the sheet has each question with its tree and time, and then the answers" 
            [2]     [6]
          []* [3] [5] [7]
 
-       Will the short leaf borrow or merge, and which key will come down into it?
-       How many levels will need repair, and will the tree get shorter?
-       (If either neighbor would do, it uses the left one.)
+       {deletion_question("left")}
 
     Answers
     1. 6 moved up. 2 nodes split, and the tree got taller.
