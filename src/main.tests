@@ -379,6 +379,7 @@ test "--steps names a drawing that has a slide's name, and changes nothing" with
 }
 
 test "--steps names her marked copy of a slide, and changes nothing" with scenarios {
+  (name, list) = each(("step-5.svg", one_split), ("step-000.svg", "insert 1\n"))
   with_tool(() => {
     hers = """
       <svg xmlns='http://www.w3.org/2000/svg'><title>My copy</title>
@@ -387,12 +388,12 @@ test "--steps names her marked copy of a slide, and changes nothing" with scenar
 
       """
 
-    write_file("talk/step-5.svg", hers)
-    refused = run_command("-c 2 --steps talk", input: one_split)
-    expect names_in("talk") == ["step-5.svg"] and read_file("talk/step-5.svg") == hers
+    write_file("talk/{name}", hers)
+    refused = run_command("-c 2 --steps talk", input: list)
+    expect names_in("talk") == [name] and read_file("talk/{name}") == hers
     expect refused == CommandResult {
       exit_code: 2,
-      stderr: "rebalance: --steps would replace or remove what it didn't make: talk/step-5.svg\n",
+      stderr: "rebalance: --steps would replace or remove what it didn't make: talk/{name}\n",
     }
   })
 }
@@ -927,4 +928,119 @@ test "any other --neighbor is refused, and nothing is created or changed" with s
 
 test "--help lists --neighbor" with scenarios {
   with_tool(() => { expect run_command("--help").stdout.contains("--neighbor") })
+}
+
+test "a list may have signs, capitals, semicolons and operations that change nothing"
+    with scenarios {
+  list = "START -5, +7; 1,000\nInsert 7 -20 # 7 is stored\ndelete 99\ninsert 8 9\n"
+  handout = """
+    The lesson has 18 steps. A node holds 1 to 3 keys, and * marks the one to repair.
+
+    1. Insert 9 (step 15)
+
+                 [0]
+         [-20 -5] [1 7 8 9]*
+
+       {insertion_question}
+       (Of two middle keys, the lower one goes.)
+
+    Answers
+    1. 7 moved up. 1 node split, and the tree kept its height.
+
+    """
+
+  with_tool(() => {
+    expect run_command("-c 3 --steps talk", input: list) == CommandResult { stdout: handout }
+  })
+}
+
+test "--questions 2 keeps the two most eventful of three splits" with scenarios {
+  handout = """
+    The lesson has 31 steps. A node holds 1 to 2 keys, and * marks the one to repair.
+
+    1. Insert 3 (step 8)
+
+         [1 2 3]*
+
+       {insertion_question}
+
+    2. Insert 7 (step 26)
+
+             [2 4]
+         [1] [3] [5 6 7]*
+
+       {insertion_question}
+
+    Answers
+    1. 2 moved up. 1 node split, and the tree got taller.
+    2. 6 moved up. 2 nodes split, and the tree got taller.
+
+    """
+
+  with_tool(() => {
+    expect run_command("-c 2 --questions 2 --steps talk", input: "insert 1 2 3 4 5 6 7\n")
+      == CommandResult { stdout: handout }
+  })
+}
+
+test "a lesson may empty the tree, and go on" with scenarios {
+  list = "start 1 2 3\ndelete 2 1 3\nsearch 2\ninsert 2\n"
+  handout = """
+    The lesson has 18 steps. A node holds 1 to 2 keys, and * marks the one to repair.
+
+    1. Delete 2 (step 6)
+
+           [1]
+         []* [3]
+
+       {deletion_question("left")}
+
+    Answers
+    1. It merged with its right neighbor, and 1 came down. 1 level needed repair, and the tree got shorter.
+
+    """
+
+  with_tool(() => {
+    expect run_command("-c 2 --steps talk", input: list) == CommandResult { stdout: handout }
+  })
+}
+
+test "a question's time on the handout goes by --speed, and the whole length by --pause too"
+    with scenarios {
+  handout = """
+    The animation takes 1:10. A node holds 1 to 2 keys, and * marks the one to repair.
+
+    1. Insert 3 (at 0:04)
+
+         [1 2 3]*
+
+       {insertion_question}
+
+    Answers
+    1. 2 moved up. 1 node split, and the tree got taller.
+
+    """
+
+  with_tool(() => {
+    expect run_command("-c 2 --speed 200 --pause 60 --out talk.svg", input: one_split)
+      == CommandResult { stdout: handout }
+  })
+}
+
+test "a late start, a key that's too large or a fraction is named, and nothing changes"
+    with scenarios {
+  with_tool(() => {
+    write_file("notes.txt", "Week 3\n")
+    for (target, list, named) in [
+      ("--steps talk", "insert 1\nstart 2\n", "start"),
+      ("--out talk.svg", "insert 9223372036854775807 9223372036854775808\n", "9223372036854775808"),
+      ("--out notes.txt", "insert 2.5\n", "2.5"),
+    ] {
+      refused = run_command("-c 2 {target}", input: list)
+      expect refused.exit_code == 1 and refused.stdout == "" and refused.stderr.contains(named)
+    }
+
+    expect not has_folder("talk") and read_file("talk.svg") is none
+    expect read_file("notes.txt") == "Week 3\n"
+  })
 }
