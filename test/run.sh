@@ -1,6 +1,7 @@
 #!/bin/sh
 # Runs the built program, $PROGRAM, in an empty folder, and reads its SVG with a real XML parser.
 set -e
+. "$(dirname "$0")/helpers.sh"
 
 # Prints how many keys the SVG has an element for.
 count_keys() {
@@ -20,17 +21,13 @@ cat lesson.txt | "$PROGRAM" --capacity 2 | cmp - lesson.svg
 cp lesson.txt kept.txt
 ln -s lesson.txt link.txt
 for arguments in 'lesson.txt -o link.txt' '-o lesson.txt' '-o link.txt'; do
-  code=0
-  "$PROGRAM" -c 2 $arguments < lesson.txt 2> error.txt || code=$?
-  test "$code" = 2
+  expect_exit 2 "$PROGRAM" -c 2 $arguments < lesson.txt
   grep -q 'would overwrite' error.txt
   cmp lesson.txt kept.txt
 done
 
-code=0
-cat lesson.txt | "$PROGRAM" -c 2 -o lesson.txt 2> error.txt || code=$?
+cat lesson.txt | expect_exit 2 "$PROGRAM" -c 2 -o lesson.txt
 cmp lesson.txt kept.txt
-test "$code" = 2
 
 # Devices and pipes are written to, apart from the pipe that the list came from.
 "$PROGRAM" -c 2 lesson.txt -o /dev/null | cmp - handout.txt
@@ -45,14 +42,11 @@ cmp pipe lesson.svg
 wait $!
 
 cat lesson.txt > pipe &
-code=0
-"$PROGRAM" -c 2 pipe -o pipe 2> error.txt || code=$?
-test "$code" = 2
+expect_exit 2 "$PROGRAM" -c 2 pipe -o pipe
+grep -qxF "rebalance: --out would overwrite what doesn't begin with <svg: pipe" error.txt
 
 # An empty list, one with no operations, and the most extreme numbers.
-code=0
-"$PROGRAM" -c 2 < /dev/null > empty.svg 2> error.txt || code=$?
-test "$code" = 1
+expect_exit 1 "$PROGRAM" -c 2 < /dev/null > empty.svg
 test ! -s empty.svg
 grep -q 'is empty' error.txt
 echo '# nothing yet' | "$PROGRAM" -c 2 > empty.svg
@@ -73,8 +67,6 @@ for side in left right; do
   grep -q "so it merges with the $side one" long.svg
 done
 
-code=0
-echo 'insert x' | "$PROGRAM" -c 2 -o bad.svg 2> error.txt || code=$?
-test "$code" = 1
+echo 'insert x' | expect_exit 1 "$PROGRAM" -c 2 -o bad.svg
 test ! -e bad.svg
 grep -q 'line 1' error.txt

@@ -1,6 +1,7 @@
 #!/bin/sh
 # Runs --steps on a real disk, and reads the slides with a real XML parser.
 set -e
+. "$(dirname "$0")/helpers.sh"
 
 # Checks that a folder's slides are the contents and this many steps, and that their links are right.
 check_slides() {
@@ -31,9 +32,7 @@ for name in step-001.svg step-900.svg; do
   for make in mkdir mkfifo 'ln -s step-002.svg' 'ln -s ../kept/step-002.svg' 'ln -s nowhere'; do
     rm -f talk/$name
     $make talk/$name
-    code=0
-    echo 'insert 9' | "$PROGRAM" -c 2 --steps talk 2> error.txt || code=$?
-    test "$code" = 2
+    echo 'insert 9' | expect_exit 2 "$PROGRAM" -c 2 --steps talk
     grep -qF talk/$name error.txt
     rm -r talk/$name
     cp kept/step-001.svg talk
@@ -47,16 +46,12 @@ echo 'insert 9' | "$PROGRAM" -c 2 --steps talk > handout.txt
 cmp favorite.svg kept/step-002.svg
 
 # A run that fails partway says that the slides are unfinished. The limit lets the first few through.
-code=0
-(ulimit -f 8; "$PROGRAM" -c 2 --steps talk lesson.txt 2> error.txt) || code=$?
-test "$code" = 3
+(ulimit -f 8; expect_exit 3 "$PROGRAM" -c 2 --steps talk lesson.txt)
 grep -q 'step-006.svg.*too large' error.txt
 grep -q 'The slides are unfinished' error.txt
 
 # If only the handout is lost, the slides are whole.
-code=0
-"$PROGRAM" -c 2 --steps talk lesson.txt > /dev/full 2> error.txt || code=$?
-test "$code" = 3
+expect_exit 3 "$PROGRAM" -c 2 --steps talk lesson.txt > /dev/full
 test "$(grep -c unfinished error.txt)" = 0
 check_slides talk 7
 
