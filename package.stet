@@ -4,4 +4,5 @@ stet 55 sha384:26ddffcae810c9e652173bd82c143449b901fbec22662ef3d37be99e9c436ea6b
 limits src/main.stet
   may read args
   may edit $--out, $--steps
-  only src/main, src/steps_folder may use files
+  only src/out_file, src/steps_folder may use files except files.read
+  only src/input, src/out_file, src/steps_folder may use files.read

@@ -4,7 +4,8 @@ import system
 
 pub type Failure =
   | bad_script(Text)
-  | not_svg(path: Text)
+  | out_is_not_svg(path: Text)
+  | out_is_list_source(path: Text)
   | not_slides(paths: List<Text>)
   | read_failed(Text)
   | write_failed(Text)
@@ -17,7 +18,9 @@ fn report(exit_code: u8, message: Str) -> u8 {
 pub fn Failure.report(self) -> u8 {
   match self {
     :bad_script(message) => report(1, message)
-    :not_svg(path) => report(2, "--out would overwrite what doesn't begin with <svg: {path}")
+    // A list doesn't begin with <svg, so one message serves for both.
+    :out_is_not_svg(path) | :out_is_list_source(path) =>
+      report(2, "--out would overwrite what doesn't begin with <svg: {path}")
     :not_slides(paths) =>
       report(2, "--steps would replace or remove what it didn't make: {paths.join(", ")}")
     :read_failed(message) => report(2, message)
