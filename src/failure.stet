@@ -11,6 +11,11 @@ pub type Failure =
   | write_failed(Text)
   | unfinished(cause: Failure)  // Some slides had been changed by then.
 
+// The warning is given once, however many times a failure is marked.
+pub fn Failure.marked_unfinished(take self) -> Failure {
+  if self is :unfinished(_) { self } else { :unfinished(self) }
+}
+
 fn report(exit_code: u8, message: Str) -> u8 {
   io.report(exit_code, "rebalance: {system.unquoted_line(message)}")
 }

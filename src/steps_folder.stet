@@ -6,63 +6,14 @@ import ./steps
 import ./storyboard { Storyboard }
 import ./timeline { Timeline }
 
-// Whether it's one of the program's own names, and is free or is that of a plain file with the
-// mark. This follows no link.
-fn is_replaceable(folder: io.Folder, name: Str) -> Bool {
-  claim if succeeds and result {
-    io.Folder.stat(_, name) returned none
-      or (any io.Folder.stat(_, seen) returned some(found) { seen == name and found.kind == :file }
-        and any io.Folder.read(_, seen) returned bytes { seen == name and steps.has_mark(bytes) })
-  }
-
-  if not steps.is_own_name(name) { return false }
-  existing = folder.stat(name) else return true
-  if existing.kind != :file { return false }
-  steps.has_mark(folder.read(name) catch e { fail Failure.read_failed("{e}") })
-}
-
-fn refuse_others_files(folder: io.Folder, names: [Text]) {
-  others = names.filter(name => not is_replaceable(folder, name))
-  if not others.is_empty() {
-    fail Failure.not_slides(others.map(name => folder.name_of(name)))
-  }
-}
-
-// A long lesson takes a while to write, so each name is checked again when its turn comes.
-fn replace_slides(
-  folder: io.Folder,
-  board: Storyboard,
-  lesson: Timeline,
-  left_over: [Text],
-  edit has_changed: Bool,
-) {
-  steps.draw(board, lesson, (name, svg) => {
-    earlier = folder.stat(name)
-    if not is_replaceable(folder, name) { fail Failure.not_slides([folder.name_of(name)]) }
-    folder.save(name, svg) catch e {
-      // A save can fail with its file already in place. If there's no telling, assume that it is.
-      if (folder.stat(name) != earlier) catch _ { true } { has_changed = true }
-      fail e
-    }
-
-    has_changed = true
-  })
-
-  for name in left_over {
-    if not is_replaceable(folder, name) { fail Failure.not_slides([folder.name_of(name)]) }
-    has_changed = true
-    folder.remove(name)
-  }
-}
-
 pub fn save(path: Path, board: Storyboard, lesson: Timeline) {
   // Nothing is replaced or removed until the whole folder has passed, and then that very name has.
   claim before io.Folder.save(_, name) {
-    refuse_others_files returned _ and last is_replaceable(_, name) returned true
+    check_whole_folder returned _ and last is_replaceable(_, name) returned true
   }
 
   claim before io.Folder.remove(_, name) {
-    refuse_others_files returned _ and last is_replaceable(_, name) returned true
+    check_whole_folder returned _ and last is_replaceable(_, name) returned true
   }
 
   claim before io.Folder.save(_, name) { steps.is_own_name(name) }
@@ -90,19 +41,80 @@ pub fn save(path: Path, board: Storyboard, lesson: Timeline) {
   folder = io.Folder.open_to_edit(path)
   _lock = folder.lock()
 
-  // The new names are looked up too, since on some disks contents.svg would replace Contents.svg.
-  names = steps.file_names(lesson)
-  wanted = Set.of(names)
-  left_over = folder.list_names().filter(name => steps.is_slide_name(name) and not wanted.has(name))
-  refuse_others_files(folder, names + left_over)
+  left_over = check_whole_folder(folder, steps.file_names(lesson))
+  replace_slides(folder, board, lesson, left_over)
+}
 
-  var has_changed = false
-  replace_slides(folder, board, lesson, left_over, edit has_changed) catch e {
+// Refuses the folder if the run would touch a file that isn't the program's. Returns the earlier
+// slides that no new one replaces.
+fn check_whole_folder(folder: io.Folder, new_names: [Text]) -> List<Text> {
+  claim if succeeds { refuse_others_files(_, new_names + result) returned _ }
+
+  wanted = Set.of(new_names)
+  left_over = folder.list_names().filter(name => steps.is_slide_name(name) and not wanted.has(name))
+
+  // The new names are looked up too, since on some disks contents.svg would replace Contents.svg.
+  refuse_others_files(folder, new_names + left_over)
+  left_over
+}
+
+// A long lesson takes a while to write, so each name is checked again when its turn comes.
+fn replace_slides(folder: io.Folder, board: Storyboard, lesson: Timeline, left_over: [Text]) {
+  var has_saved_any = false
+  {
+    steps.draw(board, lesson, (name, svg) => {
+      save_slide(folder, name, svg)
+      has_saved_any = true
+    })
+
+    for name in left_over { remove_slide(folder, name) }
+  } catch e {
     cause: Failure = match e {
       Failure(failure) => failure
       io.Error(error) => :write_failed("{error}")
     }
 
-    fail if has_changed { Failure.unfinished(cause) } else { cause }
+    fail if has_saved_any { cause.marked_unfinished() } else { cause }
   }
+}
+
+fn save_slide(folder: io.Folder, name: Str, svg: Str) {
+  earlier = folder.stat(name)
+  refuse_others_files(folder, [name])
+  folder.save(name, svg) catch e {
+    // A save can fail with its file already in place. If there's no telling, assume that it is.
+    is_in_place = (folder.stat(name) != earlier) catch _ { true }
+    cause = Failure.write_failed("{e}")
+    fail if is_in_place { cause.marked_unfinished() } else { cause }
+  }
+}
+
+fn remove_slide(folder: io.Folder, name: Str) {
+  refuse_others_files(folder, [name])
+  folder.remove(name)
+}
+
+fn refuse_others_files(folder: io.Folder, names: [Text]) {
+  var others = List<Text>()
+  for name in names {
+    if not is_replaceable(folder, name) { others.push(folder.name_of(name)) }
+  }
+
+  if not others.is_empty() { fail Failure.not_slides(others) }
+}
+
+// Whether it's one of the program's own names, and is free or is that of a plain file with the
+// mark. This follows no link.
+fn is_replaceable(folder: io.Folder, name: Str) -> Bool {
+  claim if succeeds and result { steps.is_own_name(name) }
+  claim if succeeds and result {
+    io.Folder.stat(_, name) returned none
+      or (any io.Folder.stat(_, seen) returned some(found) { seen == name and found.kind == :file }
+        and any io.Folder.read(_, seen) returned bytes { seen == name and steps.has_mark(bytes) })
+  }
+
+  if not steps.is_own_name(name) { return false }
+  existing = folder.stat(name) else return true
+  if existing.kind != :file { return false }
+  steps.has_mark(folder.read(name) catch e { fail Failure.read_failed("{e}") })
 }
