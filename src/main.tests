@@ -4,33 +4,15 @@ import server/scenarios {
   CommandResult, main_host, read_file, read_file_bytes, run_command, write_file,
 }
 import sim
+import ./folders { files_in, has_folder, names_in }
 import ./handouts { deletion_question, insertion_question }
 import ./picture
 import ./player { Movie }
-import ./samples
+import ./samples { one_split }
 import ./script { Operation }
 
-fn with_tool(scene: fn()) {
+pub fn with_tool(scene: fn()) {
   scenarios.run(main, autostart: false, files: [("in", "insert 1 2\n")], scene)
-}
-
-test "the operations come from a file or from standard input" with scenarios {
-  with_tool(() => {
-    expect run_command("-c 3 in").stdout.contains("2 drops in.")
-    expect run_command("-c 3", input: "insert 1 2") == run_command("-c 3 in")
-  })
-}
-
-test "a mistake in the list exits with 1, and a missing file with 2" with scenarios {
-  with_tool(() => {
-    expect run_command("-c 3", input: "delete") == CommandResult {
-      exit_code: 1,
-      stderr: "rebalance: line 1: delete needs at least one key after it\n",
-    }
-
-    expect run_command("-c 3 x")
-      == CommandResult { exit_code: 2, stderr: "rebalance: \"x\": no such file or folder\n" }
-  })
 }
 
 test "--out saves the SVG, but never over the list of operations" with scenarios {
@@ -194,40 +176,6 @@ test "a capacity is required, and numbers are checked" with scenarios {
   })
 }
 
-test "a pasted list may have any kind of space, and an invisible stray is named" with scenarios {
-  handout = """
-    The lesson has 7 steps. A node holds 1 to 2 keys, and * marks the one to repair.
-
-    1. Insert 6 (step 4)
-
-         [4 5 6]*
-
-       {insertion_question}
-
-    Answers
-    1. 5 moved up. 1 node split, and the tree got taller.
-
-    """
-
-  with_tool(() => {
-    pasted = "start\u{a0}4\u{202f}5\u{3000}\ninsert\u{2009}6\u{a0}\n"
-    expect run_command("-c 2 --steps talk", input: pasted) == CommandResult { stdout: handout }
-
-    refused = run_command("-c 2 --steps talk", input: "start 4\ninsert 5\u{200b} 6\n")
-    expect refused.exit_code == 1 and refused.stdout == "" and refused.stderr.contains("U+200B")
-  })
-}
-
-test "a list that isn't text is a mistake" with scenarios {
-  with_tool(() => {
-    write_file("in", [u8(0xff)])
-    expect run_command("-c 3 in") == CommandResult {
-      exit_code: 1,
-      stderr: "rebalance: the list of operations isn't UTF-8 text\n",
-    }
-  })
-}
-
 fn words_at(options: Str, time: Int) -> Text {
   svg = run_command("-c 2 {options}", input: "start 1 2 insert 3").stdout
   picture.words_on(Movie.read(svg).at(time)).join(" ")
@@ -265,22 +213,11 @@ test "--questions and --capacity reach the slide" with scenarios {
   })
 }
 
-// Each file that's in the folder, or below it, with what it holds.
-fn files_in(folder: Str) -> Map<Text, List<u8>> {
-  files = main_host().edit_disk(disk => copy disk.files)
-  Map.of_pairs(files.filter_map((path, bytes) => (Text(try path.strip_prefix("{folder}/")), bytes)))
-}
-
-fn names_in(folder: Str) -> List<Text> { files_in(folder).keys().sorted() }
-
-fn has_folder(folder: Str) -> Bool { main_host().edit_disk(disk => disk.is_folder(folder)) }
-
 fn step_names(count: Size) -> List<Text> {
   List.filled_by(count, index => "step-{(index + 1).zero_pad(3)}.svg")
 }
 
 const tour = "start 10 20 30 40 50 60\ninsert 70 80 90\nsearch 50\ndelete 10 50 60\n"
-const one_split = "start 1 2\ninsert 3\n"
 
 const tour_handout = """
   The lesson has 56 steps. A node holds 1 to 2 keys, and * marks the one to repair.
@@ -408,58 +345,6 @@ test "--steps with --out, or with a mistake in the list, creates nothing" with s
 
     expect run_command("-c 2 --steps talk", input: "insert x").exit_code == 1
     expect not has_folder("talk") and read_file("talk.svg") is none
-  })
-}
-
-test "an empty pipe leaves the saved lesson as it was, and makes no folder" with scenarios {
-  with_tool(() => {
-    _ = run_command("-c 2 --steps talk", input: one_split)
-    _ = run_command("-c 2 --out talk/whole.svg", input: one_split)
-    before = files_in("talk")
-    for target in ["--steps talk", "--out talk/whole.svg", "--steps new"] {
-      refused = run_command("-c 2 {target}", input: "")
-      expect names_in("talk") == before.keys().sorted() and files_in("talk") == before
-      expect refused
-        == CommandResult { exit_code: 1, stderr: "rebalance: the list of operations is empty\n" }
-    }
-
-    expect not has_folder("new")
-  })
-}
-
-table Output    | options: Str {
-  printed       | ""
-  new_animation | "--out talk/new.svg"
-  old_animation | "--out talk/whole.svg"
-  other_file    | "--out talk/notes.txt"
-  new_slides    | "--steps new"
-  old_slides    | "--steps talk"
-}
-
-test "a list with nothing to see in it changes nothing, and one with a comment is a lesson" (
-  picks: List<u8>,
-  output: Output,
-  is_piped: Bool,
-) with scenarios {
-  blank = samples.spell(picks, "{samples.spaces}{samples.line_ends}\u{feff}")
-  with_tool(() => {
-    _ = run_command("-c 2 --steps talk", input: "start 5")
-    _ = run_command("-c 2 --out talk/whole.svg", input: "start 5")
-    write_file("talk/notes.txt", "hers")
-    write_file("blank", blank)
-    before = files_in("talk")
-
-    refused = if is_piped {
-      run_command("-c 2 {output.options}", input: blank)
-    } else {
-      run_command("-c 2 {output.options} blank")
-    }
-
-    expect refused.exit_code == 1 and refused.stdout == "" and refused.stderr.contains("is empty")
-    expect files_in("talk") == before and not has_folder("new")
-
-    expect run_command("-c 2 {output.options}", input: "\u{feff} \n#\n").exit_code
-      == if output == :other_file { 2 } else { 0 }
   })
 }
 
@@ -931,30 +816,6 @@ test "--help lists --neighbor" with scenarios {
   with_tool(() => { expect run_command("--help").stdout.contains("--neighbor") })
 }
 
-test "a list may have signs, capitals, semicolons and operations that change nothing"
-    with scenarios {
-  list = "START -5, +7; 1,000\nInsert 7 -20 # 7 is stored\ndelete 99\ninsert 8 9\n"
-  handout = """
-    The lesson has 18 steps. A node holds 1 to 3 keys, and * marks the one to repair.
-
-    1. Insert 9 (step 15)
-
-                 [0]
-         [-20 -5] [1 7 8 9]*
-
-       {insertion_question}
-       (Of two middle keys, the lower one goes.)
-
-    Answers
-    1. 7 moved up. 1 node split, and the tree kept its height.
-
-    """
-
-  with_tool(() => {
-    expect run_command("-c 3 --steps talk", input: list) == CommandResult { stdout: handout }
-  })
-}
-
 test "--questions 2 keeps the two most eventful of three splits" with scenarios {
   handout = """
     The lesson has 31 steps. A node holds 1 to 2 keys, and * marks the one to repair.
@@ -1025,23 +886,5 @@ test "a question's time on the handout goes by --speed, and the whole length by 
   with_tool(() => {
     expect run_command("-c 2 --speed 200 --pause 60 --out talk.svg", input: one_split)
       == CommandResult { stdout: handout }
-  })
-}
-
-test "a late start, a key that's too large or a fraction is named, and nothing changes"
-    with scenarios {
-  with_tool(() => {
-    write_file("notes.txt", "Week 3\n")
-    for (target, list, named) in [
-      ("--steps talk", "insert 1\nstart 2\n", "start"),
-      ("--out talk.svg", "insert 9223372036854775807 9223372036854775808\n", "9223372036854775808"),
-      ("--out notes.txt", "insert 2.5\n", "2.5"),
-    ] {
-      refused = run_command("-c 2 {target}", input: list)
-      expect refused.exit_code == 1 and refused.stdout == "" and refused.stderr.contains(named)
-    }
-
-    expect not has_folder("talk") and read_file("talk.svg") is none
-    expect read_file("notes.txt") == "Week 3\n"
   })
 }

@@ -1,7 +1,9 @@
-// Generated lessons, for the tests of several modules.
+// Lessons, mostly generated, for the tests of several modules.
 import random
 import ./btree { Side }
 import ./script { Operation, Script, Verb }
+
+pub const one_split = "start 1 2\ninsert 3\n"
 
 type SmallCapacity = Int where 2 <= it <= 6
 
