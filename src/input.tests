@@ -67,6 +67,10 @@ test "a mistake in the list exits with 1, and a missing file with 2" with scenar
       stderr: "rebalance: line 1: delete needs at least one key after it\n",
     }
 
+    write_file("week3.txt", "Week 3\ninsert 1 2 3\n")
+    misread = run_command("-c 2 week3.txt")
+    expect misread.exit_code == 1 and misread.stdout == "" and misread.stderr.contains("Week")
+
     expect run_command("-c 3 x")
       == CommandResult { exit_code: 2, stderr: "rebalance: \"x\": no such file or folder\n" }
   })

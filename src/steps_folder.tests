@@ -139,29 +139,29 @@ test "--steps names her marked copy of a slide, and changes nothing" with scenar
 }
 
 // A lesson of two steps uses the first two, and a longer one the third.
-table Place | file: Str          | is_slide: Bool | is_own: Bool {
-  contents  | "contents.svg"     | true           | true
-  reused    | "step-002.svg"     | true           | true
-  later     | "step-003.svg"     | true           | true
-  unpadded  | "step-2.svg"       | true           | false
-  zero      | "step-000.svg"     | true           | false
-  backup    | "step-002.svg.bak" | false          | false
-  lettered  | "step-002a.svg"    | false          | false
-  capital   | "Contents.svg"     | false          | false
-  below     | "old/step-003.svg" | false          | false
+table FileName | path: Str          | is_slide: Bool | is_own: Bool {
+  contents     | "contents.svg"     | true           | true
+  reused       | "step-002.svg"     | true           | true
+  later        | "step-003.svg"     | true           | true
+  unpadded     | "step-2.svg"       | true           | false
+  zero         | "step-000.svg"     | true           | false
+  backup       | "step-002.svg.bak" | false          | false
+  lettered     | "step-002a.svg"    | false          | false
+  capital      | "Contents.svg"     | false          | false
+  below        | "old/step-003.svg" | false          | false
 }
 
-table Holding | has_mark: Bool {
-  slide       | true
-  edited      | true
-  unmarked    | false
-  animation   | false
-  empty       | false
-  binary      | false
+table FileContents | has_mark: Bool {
+  slide            | true
+  edited           | true
+  unmarked         | false
+  animation        | false
+  empty            | false
+  binary           | false
 }
 
-fn bytes_for(holding: Holding, slide: Str) -> List<u8> {
-  match holding {
+fn bytes_for(contents: FileContents, slide: Str) -> List<u8> {
+  match contents {
     :slide => copy slide.bytes
     :edited => concat(["<?xml version='1.0'?>\r\n", slide.replace("'", "\"").replace("\n", "\r\n")])
     :unmarked => copy slide.lines().filter(line => not line.starts_with("<!--")).join("\n").bytes
@@ -172,17 +172,19 @@ fn bytes_for(holding: Holding, slide: Str) -> List<u8> {
 }
 
 test "a run leaves its own slides and all that has another name, or else changes nothing" (
-  planted: Map<Place, Holding>,
+  planted: Map<FileName, FileContents>,
 ) with scenarios {
   with_tool(() => {
     _ = run_command("-c 2 --steps old", input: "start 5")
     _ = run_command("-c 2 --steps fresh", input: "search 1")
     var expected = files_in("fresh"), strangers = List<Str>()
-    for place, holding in planted {
-      bytes = bytes_for(holding, read_file("old/step-001.svg") else panic("it was just saved"))
-      write_file("talk/{place.file}", bytes)
-      if not place.is_slide { expected[place.file] = bytes }
-      if place.is_slide and not (place.is_own and holding.has_mark) { strangers.push(place.file) }
+    for file_name, contents in planted {
+      bytes = bytes_for(contents, read_file("old/step-001.svg") else panic("it was just saved"))
+      write_file("talk/{file_name.path}", bytes)
+      if not file_name.is_slide { expected[file_name.path] = bytes }
+      if file_name.is_slide and not (file_name.is_own and contents.has_mark) {
+        strangers.push(file_name.path)
+      }
     }
 
     before = files_in("talk")
