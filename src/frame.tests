@@ -36,7 +36,7 @@ test "a long key that's carried to the edge of the stage stays in view" {
 }
 
 test "everything is in view, and every edge joins two nodes" (sample: Sample) {
-  (view, frames) = frames_of(storyboard.stage(sample.script(20), sample.capacity, sample.preferred))
+  (view, frames) = frames_of(sample.board(20))
   for frame in frames {
     nodes = frame.filter_map((sprite, pose) => if sprite is :node(_) { pose } else { none })
     for sprite, pose in frame {

@@ -53,7 +53,7 @@ test "a deletion's hint names the preferred side, even if the leaf has no neighb
 test "no operation that's passed over has more repairs than one that's asked about" (
   sample: Sample,
 ) {
-  board = storyboard.stage(sample.script(30), sample.capacity, sample.preferred)
+  board = sample.board(30)
   asked = pose(board, 3).map(question => question.act_index)
   expect asked.size == min(3, board.acts.count(act => not act.events.is_empty()))
   for index, act in board.acts {
@@ -150,7 +150,7 @@ fn Outcome.told(self) -> Text {
 
 test "every answer is what the trees before and after show" (sample: Sample) {
   outcomes = outcomes_of(sample, 40)
-  quiz = pose(storyboard.stage(sample.script(40), sample.capacity, sample.preferred), 40)
+  quiz = pose(sample.board(40), 40)
   expect quiz.size == outcomes.count(outcome => outcome.repairs() != [])
   for question in quiz {
     outcome = outcomes[question.act_index]
@@ -176,6 +176,6 @@ test "the questions are at the operations that the trees show to be most eventfu
       (-runs[index].size, outcomes[index].levels_gained == 0, times_seen, index)
     })
 
-  quiz = pose(storyboard.stage(sample.script(40), sample.capacity, sample.preferred), wanted)
+  quiz = pose(sample.board(40), wanted)
   expect quiz.map(question => question.act_index) == ranked.first_items(wanted).sorted()
 }

@@ -1,7 +1,10 @@
 // Lessons, mostly generated, for the tests of several modules.
 import random
-import ./btree { Side }
+import ./btree { Capacity, Side }
+import ./questions { Question }
 import ./script { Operation, Script, Verb }
+import ./storyboard { Storyboard }
+import ./timeline { Speed, Timeline }
 
 pub const one_split = "start 1 2\ninsert 3\n"
 
@@ -28,6 +31,24 @@ pub fn Sample.script(self, length: Size) -> Script {
   }
 
   script
+}
+
+pub fn Sample.board(self, length: Size) -> Storyboard {
+  storyboard.stage(@script(length), @capacity, @preferred)
+}
+
+// A lesson that's ready to draw.
+pub data Prepared { board: Storyboard, quiz: List<Question>, lesson: Timeline }
+
+pub fn prepare(take board: Storyboard, speed: Speed = 100, question_count: Size = 3) -> Prepared {
+  quiz = questions.pose(board, question_count)
+  lesson = timeline.schedule(board, quiz, speed, pause: 10)
+  Prepared { board, quiz, lesson }
+}
+
+// The tree has a capacity of 2.
+pub fn prepare_list(list: Str) -> Prepared {
+  prepare(storyboard.stage(script.parse(list), 2, :left))
 }
 
 // Unicode's White_Space, from its PropList.txt, apart from the characters that end a line.

@@ -1,11 +1,9 @@
 import ./handouts { deletion_question, insertion_question }
-import ./questions
-import ./samples { Sample }
-import ./script
+import ./samples { Prepared, Sample, prepare, prepare_list }
 
 fn sheet_for(text: Str, medium: Medium = :animation) -> Text {
-  board = storyboard.stage(script.parse(text), 2, :left)
-  write(board, timeline.schedule(board, questions.pose(board, 3), 100, 10), medium)
+  prepared = prepare_list(text)
+  write(prepared.board, prepared.lesson, medium)
 }
 
 test "the sheet has each question with its tree and time, and then the answers" {
@@ -62,9 +60,7 @@ fn labels_of(root: Figure, capacity: Int) -> List<Text> {
 }
 
 test "the sheet has the same questions, trees and answers as the animation" (sample: Sample) {
-  board = storyboard.stage(sample.script(30), sample.capacity, sample.preferred)
-  quiz = questions.pose(board, 5)
-  lesson = timeline.schedule(board, quiz, 100, 10)
+  Prepared { board, quiz, lesson } = prepare(sample.board(30), question_count: 5)
   pauses = lesson.cues.filter(cue => cue.voice is :question(_))
 
   var expected = List<Text>()

@@ -3,7 +3,7 @@ import ./figure { Figure }
 import ./picture { DrawnNode, Picture }
 import ./player { DrawnKey, Movie }
 import ./questions
-import ./samples { Sample }
+import ./samples { Prepared, Sample, prepare, prepare_list }
 import ./script { Script }
 
 expect wrapped("One. Two.") == ["One. Two."]
@@ -18,15 +18,12 @@ test "every caption fits in three lines, even with the longest keys" (sample: Sa
   for edit operation in lesson.operations { operation.key += Int.min_value() }
 
   board = storyboard.stage(lesson, sample.capacity, sample.preferred)
-  for cue in timeline.schedule(board, questions.pose(board, 30), 100, 10).cues {
-    expect wrapped(cue.text).size <= 3
-  }
+  for cue in prepare(board, question_count: 30).lesson.cues { expect wrapped(cue.text).size <= 3 }
 }
 
 fn play(sample: Sample, speed: timeline.Speed) -> (Timeline, List<DrawnKey>) {
-  board = storyboard.stage(sample.script(25), sample.capacity, sample.preferred)
-  lesson = timeline.schedule(board, questions.pose(board, 3), speed, 10)
-  (lesson, player.read_keys(draw(board, lesson)))
+  prepared = prepare(sample.board(25), speed)
+  (prepared.lesson, player.read_keys(draw(prepared.board, prepared.lesson)))
 }
 
 fn visible_keys(drawn: [DrawnKey], time: Int) -> List<Int> {
@@ -91,15 +88,8 @@ test "in the SVG no key rests on another, and each row is in order" (sample: Sam
   }
 }
 
-fn film(
-  script: Script,
-  capacity: Capacity,
-  preferred: Side = :left,
-  speed: timeline.Speed = 100,
-) -> (Timeline, Movie) {
-  board = storyboard.stage(script, capacity, preferred)
-  lesson = timeline.schedule(board, questions.pose(board, 3), speed, 10)
-  (lesson, Movie.read(draw(board, lesson)))
+fn film(prepared: Prepared) -> (Timeline, Movie) {
+  (prepared.lesson, Movie.read(draw(prepared.board, prepared.lesson)))
 }
 
 // Writes a figure as DrawnNode.shown writes a picture.
@@ -125,7 +115,7 @@ fn rests(lesson: Timeline, cue: Cue) -> List<Int> {
 }
 
 test "the SVG shows a split stage by stage" {
-  (lesson, movie) = film(script.parse("start 1 2 3 4 insert 5"), 2)
+  (lesson, movie) = film(prepare_list("start 1 2 3 4 insert 5"))
   expect lesson.cues.map(cue => Picture.of(movie, cue.span.end() - 1).root.shown()) == [
     "((1) 2 (3 4))",
     "((1) 2 (3 4))",
@@ -142,7 +132,7 @@ test "in the SVG every scene is a picture of its tree, with every key in plain v
   sample: Sample,
   speed: timeline.Speed,
 ) {
-  (lesson, movie) = film(sample.script(12), sample.capacity, sample.preferred, speed)
+  (lesson, movie) = film(prepare(sample.board(12), speed))
   for cue in lesson.cues {
     for time in rests(lesson, cue) {
       seen = Picture.of(movie, time)
@@ -154,7 +144,7 @@ test "in the SVG every scene is a picture of its tree, with every key in plain v
 
 // So what's known about least movement in the layout holds on the slide too.
 test "in the SVG each node is where the layout put it, given the scene before" (sample: Sample) {
-  (lesson, movie) = film(sample.script(12), sample.capacity, sample.preferred)
+  (lesson, movie) = film(prepare(sample.board(12)))
   stage = View.fit(lesson.cues.map(cue => cue.scene)).stage
   var layout = Layout {}
   for cue in lesson.cues {
@@ -169,7 +159,7 @@ test "in the SVG each node is where the layout put it, given the scene before" (
 }
 
 test "the SVG is still before it plays and after it ends" (sample: Sample) {
-  (lesson, movie) = film(sample.script(12), sample.capacity, sample.preferred)
+  (lesson, movie) = film(prepare(sample.board(12)))
   expect Picture.of(movie, -1).root.shown() == outline(lesson.cues[0].scene.figure)
   expect movie.at(-1) == movie.at(0)
   expect Picture.of(movie, lesson.length()) == Picture.of(movie, lesson.length() - 1)
@@ -182,7 +172,7 @@ test "in the SVG nodes and edges move smoothly, and stay together" (
   sample: Sample,
   speed: timeline.Speed,
 ) {
-  (lesson, movie) = film(sample.script(12), sample.capacity, sample.preferred, speed)
+  (lesson, movie) = film(prepare(sample.board(12), speed))
   expect movie.is_smooth()
   for cue in lesson.cues {
     motion = lesson.motion(cue)
@@ -193,7 +183,7 @@ test "in the SVG nodes and edges move smoothly, and stay together" (
 }
 
 test "the slide has the heading, the size of a node, and one caption, question or answer" {
-  (lesson, movie) = film(script.parse("start 1 2 insert 3 search 1"), 2)
+  (lesson, movie) = film(prepare_list("start 1 2 insert 3 search 1"))
   rules = "A node holds 1 to 2 keys"
   seen = lesson.cues.map(cue => picture.words_on(movie.at(cue.span.begin)))
   expect seen[0] == ["A B-tree rebalances", rules, "The tree starts with 2 keys."]
@@ -236,9 +226,9 @@ test "in the SVG the right words, and only those, are showing from start to end 
   sample: Sample,
   speed: timeline.Speed,
 ) {
-  (lesson, movie) = film(sample.script(12), sample.capacity, sample.preferred, speed)
-  board = storyboard.stage(sample.script(12), sample.capacity, sample.preferred)
-  pages = transcript(board, questions.pose(board, 3))
+  prepared = prepare(sample.board(12), speed)
+  (lesson, movie) = film(prepared)
+  pages = transcript(prepared.board, prepared.quiz)
   expect lesson.cues.size == pages.size
 
   var begin = 0
@@ -252,7 +242,7 @@ test "in the SVG the right words, and only those, are showing from start to end 
 }
 
 test "one bar fills as the lesson goes on, and another empties while a question waits" {
-  (lesson, movie) = film(script.parse("start 1 2 insert 3"), 2)
+  (lesson, movie) = film(prepare_list("start 1 2 insert 3"))
   question = lesson.cues[3].span
   expect bar_widths(movie, question.begin)[0] == 1280.0
   expect bar_widths(movie, question.begin + question.length / 4)[0] == 960.0
@@ -267,7 +257,7 @@ fn bar_widths(movie: Movie, time: Int) -> List<F64> {
 
 test "the longest keys are still in plain view, and so are the words about them" {
   keys = List.filled_by(7, index => Int.min_value() + index).map(key => "{key}").join(" ")
-  (lesson, movie) = film(script.parse("insert {keys} search {keys} delete {keys}"), 2)
+  (lesson, movie) = film(prepare_list("insert {keys} search {keys} delete {keys}"))
   for cue in lesson.cues {
     time = cue.span.end() - 1
     expect Picture.of(movie, time).root.shown() == outline(cue.scene.figure)
@@ -284,7 +274,7 @@ fn highlights(seen: Picture) -> Text {
 }
 
 fn highlights_in(text: Str) -> List<Text> {
-  (lesson, movie) = film(script.parse(text), 2)
+  (lesson, movie) = film(prepare_list(text))
   lesson.cues[1..].map(cue => highlights(Picture.of(movie, cue.span.end() - 1)))
 }
 
@@ -331,7 +321,7 @@ test "blue marks the path of a search, and the arrow points where the key is or 
   sample: Sample,
 ) {
   operations = sample.script(12).operations
-  (lesson, movie) = film(sample.script(12), sample.capacity, sample.preferred)
+  (lesson, movie) = film(prepare(sample.board(12)))
   for index, operation in operations {
     begin = lesson.chapters[index + 1].span.begin
     cues = lesson.cues.filter(cue => cue.span.begin >= begin)
@@ -359,7 +349,7 @@ fn has_hole(node: Figure) -> Bool {
 }
 
 test "a node is red if it needs repair, and green only during a repair" (sample: Sample) {
-  (lesson, movie) = film(sample.script(12), sample.capacity, sample.preferred)
+  (lesson, movie) = film(prepare(sample.board(12)))
   var had_red = false, had_green = false
   for cue in lesson.cues {
     if lesson.chapters.any(chapter => chapter.span.begin == cue.span.begin) { had_green = false }
@@ -387,7 +377,7 @@ fn rows_of(seen: Picture) -> Map<Int, F64> {
 test "one key at most is gold, and a key is gold all the way from one row to another" (
   sample: Sample,
 ) {
-  (lesson, movie) = film(sample.script(12), sample.capacity, sample.preferred)
+  (lesson, movie) = film(prepare(sample.board(12)))
   var earlier = rows_of(Picture.of(movie, 0))
   for cue in lesson.cues {
     seen = Picture.of(movie, cue.span.end() - 1)
@@ -405,7 +395,7 @@ test "one key at most is gold, and a key is gold all the way from one row to ano
 }
 
 test "the last key to move up is no longer gold when the next sets off" {
-  (lesson, movie) = film(script.parse("start 1 2 3 4 5 6 insert 7"), 2)
+  (lesson, movie) = film(prepare_list("start 1 2 3 4 5 6 insert 7"))
   cue = lesson.cues[7]
   expect cue.text == "The root splits. Its middle key, 4, moves up into a new root."
   marks = movie.at(cue.span.begin + 300)
@@ -417,7 +407,7 @@ test "the key to watch, and no other, is gold from the first moment of its scene
   sample: Sample,
   speed: timeline.Speed,
 ) {
-  (lesson, movie) = film(sample.script(12), sample.capacity, sample.preferred, speed)
+  (lesson, movie) = film(prepare(sample.board(12), speed))
   for cue in lesson.cues {
     at_rest = Picture.of(movie, cue.span.end() - 1)
     moving_time = rests(lesson, cue)[0] - cue.span.begin
@@ -469,7 +459,8 @@ test "at every level, the pictures and captions show the repair that a student w
 ) {
   start = sample.script(30).operations.map(operation => operation.key)
   operations = start[..10].map(key => script.Operation { verb: :delete, key })
-  (lesson, movie) = film(Script { start, operations }, sample.capacity, sample.preferred)
+  board = storyboard.stage(Script { start, operations }, sample.capacity, sample.preferred)
+  (lesson, movie) = film(prepare(board))
   times = lesson.cues.filter(cue => cue.voice == :narration).map(cue => cue.span.end() - 1)
   for index, time in times {
     if not picture.words_on(movie.at(time)).join(" ").ends_with("one key short.") { continue }

@@ -1,8 +1,6 @@
-import ./btree { Capacity, Side }
 import ./picture { Picture }
 import ./player { Mark, Movie, Point }
-import ./questions
-import ./samples { Sample }
+import ./samples { Prepared, Sample, prepare, prepare_list }
 import ./script { Script }
 
 test step_name {
@@ -52,14 +50,8 @@ test "a name that the program writes is a slide's, and its own" (earlier: u16, l
 // One lesson, drawn both ways.
 data Deck { lesson: Timeline, animation: Text, files: Map<Text, Text> }
 
-fn Deck.new(
-  script: Script,
-  capacity: Capacity,
-  preferred: Side = :left,
-  speed: timeline.Speed = 100,
-) -> Deck {
-  board = storyboard.stage(script, capacity, preferred)
-  lesson = timeline.schedule(board, questions.pose(board, 3), speed, 10)
+fn Deck.new(prepared: Prepared) -> Deck {
+  Prepared { board, lesson, .. } = prepared
   var files = Map<Text, Text>()
   draw(board, lesson, (name, svg) => files[name] = svg)
   Deck { lesson, animation: slide.draw(board, lesson), files }
@@ -80,7 +72,7 @@ test "at each moment a step shows what the animation does, without the bars" (
   sample: Sample,
   speed: timeline.Speed,
 ) {
-  deck = Deck(sample.script(8), sample.capacity, sample.preferred, speed)
+  deck = Deck(prepare(sample.board(8), speed))
   animation = Movie.read(deck.animation)
   for index, cue in deck.lesson.cues {
     step = deck.step(index)
@@ -103,7 +95,7 @@ test "a step starts where the last one rested, moves once, and rests as its stil
   sample: Sample,
   speed: timeline.Speed,
 ) {
-  deck = Deck(sample.script(12), sample.capacity, sample.preferred, speed)
+  deck = Deck(prepare(sample.board(12), speed))
   var rested = deck.step(0).at(-1)
   for index in 0..deck.lesson.cues.size {
     step = deck.step(index)
@@ -120,7 +112,7 @@ fn keys_in(marks: [Mark]) -> List<Int> {
 
 test "each still has each stored key exactly once, in plain view" (sample: Sample) {
   script = sample.script(12)
-  deck = Deck(script, sample.capacity, sample.preferred)
+  deck = Deck(prepare(sample.board(12)))
   var stored = Set.of(script.start)
   var states: List<List<Int>> = [stored.keys().sorted()]
   for operation in script.operations {
@@ -140,7 +132,7 @@ test "each still has each stored key exactly once, in plain view" (sample: Sampl
 test "a step's file holds its own words, and no key but its own and the last step's" (
   sample: Sample,
 ) {
-  deck = Deck(sample.script(12), sample.capacity, sample.preferred)
+  deck = Deck(prepare(sample.board(12)))
   for index in 0..deck.lesson.cues.size {
     step = deck.step(index)
     keys = Set.of(keys_in(step.at(-1)) + keys_in(deck.step(max(index - 1, 0)).at(-1)))
@@ -153,7 +145,7 @@ test "a step's file holds its own words, and no key but its own and the last ste
 test "a question's slide doesn't move, has no gold key and doesn't hold its answer" (
   sample: Sample,
 ) {
-  deck = Deck(sample.script(20), sample.capacity, sample.preferred)
+  deck = Deck(prepare(sample.board(20)))
   for index, cue in deck.lesson.cues {
     if cue.voice is not :question(_) { continue }
     svg = deck.files[file_of(index)]
@@ -163,7 +155,7 @@ test "a question's slide doesn't move, has no gold key and doesn't hold its answ
 }
 
 test "a step says which it is, and has its links" {
-  deck = Deck(script.parse("start 1 2 insert 3"), 2)
+  deck = Deck(prepare_list("start 1 2 insert 3"))
   expect picture.words_on(deck.step(3).at(-1)) == [
     "Insert 3 1 of 1",
     "A node holds 1 to 2 keys",
@@ -194,7 +186,7 @@ fn entries(page: Movie) -> List<(Text, Text)> {
 }
 
 test "the contents lists the opening and each operation, and marks those with a question" {
-  page = Movie.read(Deck(script.parse("start 1 2 insert 3 search 1"), 2).files["contents.svg"])
+  page = Movie.read(Deck(prepare_list("start 1 2 insert 3 search 1")).files["contents.svg"])
   expect entries(page) == [
     ("step-001.svg", "A B-tree rebalances, Step 1"),
     ("step-002.svg", "Insert 3 1 of 2, Question 1, Step 2"),
@@ -203,7 +195,7 @@ test "the contents lists the opening and each operation, and marks those with a 
 }
 
 test "each heading in the contents leads to the first step that has it" (sample: Sample) {
-  deck = Deck(sample.script(15), sample.capacity, sample.preferred)
+  deck = Deck(prepare(sample.board(15)))
   var expected = List<(Text, Text)>(), last_heading = ""
   for index in 0..deck.lesson.cues.size {
     words = picture.words_on(deck.step(index).at(-1))
@@ -224,7 +216,7 @@ test "each heading in the contents leads to the first step that has it" (sample:
 test "the contents grows taller than a slide if it must, and stays readable" {
   for (count, height) in [(15, 720), (16, 758), (100, 3950)] {
     keys = List.filled_by(count, index => "{Int.min_value() + index}").join(" ")
-    svg = Deck(script.parse("search {keys}"), 2).files["contents.svg"]
+    svg = Deck(prepare_list("search {keys}")).files["contents.svg"]
     page = Movie.read(svg, height)
     expect entries(page).size == count + 1
     expect picture.words_on(page.at(0)).size == 1 + 2 * (count + 1)
@@ -234,7 +226,7 @@ test "the contents grows taller than a slide if it must, and stays readable" {
 }
 
 test "each link leads to the right step, and a click anywhere else is Next" (sample: Sample) {
-  deck = Deck(sample.script(6), sample.capacity, sample.preferred)
+  deck = Deck(prepare(sample.board(6)))
   last = deck.lesson.cues.size - 1
   for index in 0..=last {
     step = deck.step(index)
@@ -261,7 +253,7 @@ test "each link leads to the right step, and a click anywhere else is Next" (sam
 }
 
 test "a lesson of one step has neither Back nor Next" {
-  deck = Deck(Script {}, 3)
+  deck = Deck(prepare(storyboard.stage(Script {}, 3, :left)))
   expect deck.files.keys() == ["step-001.svg", "contents.svg"]
   expect picture.words_on(deck.step(0).at(0))[2..5] == ["Step 1 of 1", "Replay", "Contents"]
   expect deck.files["step-001.svg"].count("href='") == 2
@@ -281,19 +273,20 @@ fn expect_links_clear(deck: Deck) {
 }
 
 test "the links cover nothing else" (sample: Sample) {
-  expect_links_clear(Deck(sample.script(8), sample.capacity, sample.preferred))
+  expect_links_clear(Deck(prepare(sample.board(8))))
 }
 
 test "the links are clear of the longest heading, and of a key above the tallest tree" {
   start = List.filled_by(70, index => index)
   operations =
     [Int.max_value(), Int.min_value()].map(key => script.Operation { verb: :insert, key })
-  expect_links_clear(Deck(Script { start, operations }, Int.max_value()))
-  expect_links_clear(Deck(script.parse("start 1 2 3 4 5 6 7 8 9 10 11 12 13 14 15 insert 99"), 2))
+  widest = storyboard.stage(Script { start, operations }, Int.max_value(), :left)
+  expect_links_clear(Deck(prepare(widest)))
+  expect_links_clear(Deck(prepare_list("start 1 2 3 4 5 6 7 8 9 10 11 12 13 14 15 insert 99")))
 }
 
 test "every file has a slide's name and the mark, and the animation has no mark" (sample: Sample) {
-  deck = Deck(sample.script(5), sample.capacity, sample.preferred)
+  deck = Deck(prepare(sample.board(5)))
   expect deck.files.keys() == file_names(deck.lesson)
   expect deck.files.all((name, svg) => is_slide_name(name) and has_mark(svg))
   expect not has_mark(deck.animation)

@@ -2,7 +2,7 @@ import ./samples { Sample }
 import ./script
 
 test "cues follow each other, and each outlasts its motion" (sample: Sample, speed: Speed) {
-  board = storyboard.stage(sample.script(10), sample.capacity, sample.preferred)
+  board = sample.board(10)
   timeline = schedule(board, [], speed, 10)
   expect timeline.cues.map(cue => cue.scene) == board.scenes()
 
