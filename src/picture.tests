@@ -221,3 +221,8 @@ pub fn words_on(marks: [Mark]) -> List<Text> {
 
   lines.sorted_by(line => line.0).map(line => line.1)
 }
+
+// The animation's progress bar, or a question's countdown.
+pub fn is_bar(mark: Mark) -> Bool {
+  mark.shape == :rect and mark.pen.stroke == "none" and mark.to.y - mark.from.y < 10.0
+}

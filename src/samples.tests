@@ -37,6 +37,21 @@ pub fn Sample.board(self, length: Size) -> Storyboard {
   storyboard.stage(@script(length), @capacity, @preferred)
 }
 
+// The keys that should be stored at the opening and after each operation, in order. This uses no
+// tree.
+pub fn Sample.stored_keys(self, length: Size) -> List<List<Int>> {
+  script = @script(length)
+  var stored = Set.of(script.start)
+  var states: List<List<Int>> = [stored.keys().sorted()]
+  for operation in script.operations {
+    if operation.verb == :insert { stored.add(operation.key) }
+    if operation.verb == :delete { _ = stored.swap_remove(operation.key) }
+    states.push(stored.keys().sorted())
+  }
+
+  states
+}
+
 // A lesson that's ready to draw.
 pub data Prepared { board: Storyboard, quiz: List<Question>, lesson: Timeline }
 

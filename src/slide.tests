@@ -1,5 +1,5 @@
 import ./btree { Capacity, Side }
-import ./figure { Figure }
+import ./figure { Figure, outline }
 import ./picture { DrawnNode, Picture }
 import ./player { DrawnKey, Movie }
 import ./questions
@@ -32,20 +32,14 @@ fn visible_keys(drawn: [DrawnKey], time: Int) -> List<Int> {
 
 test "the SVG shows each stored key exactly once, in every scene" (sample: Sample) {
   (lesson, drawn) = play(sample, 100)
-  script = sample.script(25)
-  var stored = Set.of(script.start)
-  expect visible_keys(drawn, 0) == stored.keys().sorted()
+  states = sample.stored_keys(25)
+  expect visible_keys(drawn, 0) == states[0]
 
-  for index, operation in script.operations {
-    before = stored.keys().sorted()
-    if operation.verb == :insert { stored.add(operation.key) }
-    if operation.verb == :delete { _ = stored.swap_remove(operation.key) }
-    after = stored.keys().sorted()
-
-    chapter = lesson.chapters[index + 1].span
-    expect visible_keys(drawn, chapter.end() - 2) == after
+  for index in 1..states.size {
+    chapter = lesson.chapters[index].span
+    expect visible_keys(drawn, chapter.end() - 2) == states[index]
     for cue in lesson.cues.filter(cue => chapter.begin <= cue.span.begin < chapter.end()) {
-      expect [before, after].has(visible_keys(drawn, cue.span.end() - 2))
+      expect [states[index - 1], states[index]].has(visible_keys(drawn, cue.span.end() - 2))
     }
   }
 }
@@ -92,22 +86,6 @@ fn film(prepared: Prepared) -> (Timeline, Movie) {
   (prepared.lesson, Movie.read(draw(prepared.board, prepared.lesson)))
 }
 
-// Writes a figure as DrawnNode.shown writes a picture.
-fn outline(node: Figure) -> Text {
-  var parts = List<Text>()
-  for index in 0..=node.cells.size {
-    if not node.is_leaf() and node.branches[index] is some(child) { parts.push(outline(child)) }
-    if index == node.cells.size { break }
-    if node.cells[index] is some(key) {
-      parts.push("{key}")
-    } else if node.cells.size > 1 {
-      parts.push("_")
-    }
-  }
-
-  "({parts.join(" ")})"
-}
-
 // When a cue's motion has just ended, and when the cue is about to.
 fn rests(lesson: Timeline, cue: Cue) -> List<Int> {
   last = cue.span.end() - 1
@@ -136,7 +114,7 @@ test "in the SVG every scene is a picture of its tree, with every key in plain v
   for cue in lesson.cues {
     for time in rests(lesson, cue) {
       seen = Picture.of(movie, time)
-      expect seen.root.shown() == outline(cue.scene.figure)
+      expect seen.root.shown() == outline(cue.scene.figure, as_drawn: true)
       expect seen.loose_keys == (cue.scene.focus.carried.map(key => List.filled(1, key)) else [])
     }
   }
@@ -160,7 +138,7 @@ test "in the SVG each node is where the layout put it, given the scene before" (
 
 test "the SVG is still before it plays and after it ends" (sample: Sample) {
   (lesson, movie) = film(prepare(sample.board(12)))
-  expect Picture.of(movie, -1).root.shown() == outline(lesson.cues[0].scene.figure)
+  expect Picture.of(movie, -1).root.shown() == outline(lesson.cues[0].scene.figure, as_drawn: true)
   expect movie.at(-1) == movie.at(0)
   expect Picture.of(movie, lesson.length()) == Picture.of(movie, lesson.length() - 1)
   expect picture.words_on(movie.at(lesson.length()))
@@ -251,7 +229,7 @@ test "one bar fills as the lesson goes on, and another empties while a question 
 }
 
 fn bar_widths(movie: Movie, time: Int) -> List<F64> {
-  bars = movie.at(time).filter(mark => mark.shape == :rect and mark.to.y - mark.from.y < 10.0)
+  bars = movie.at(time).filter(mark => picture.is_bar(mark))
   bars.map(bar => bar.to.x - bar.from.x)
 }
 
@@ -260,7 +238,7 @@ test "the longest keys are still in plain view, and so are the words about them"
   (lesson, movie) = film(prepare_list("insert {keys} search {keys} delete {keys}"))
   for cue in lesson.cues {
     time = cue.span.end() - 1
-    expect Picture.of(movie, time).root.shown() == outline(cue.scene.figure)
+    expect Picture.of(movie, time).root.shown() == outline(cue.scene.figure, as_drawn: true)
     expect picture.words_on(movie.at(time)).join(" ").ends_with(cue.text)
   }
 }

@@ -63,10 +63,6 @@ fn Deck.step(self, index: Int) -> Movie { Movie.read(@files[file_of(index)]) }
 
 fn is_control(mark: Mark) -> Bool { mark.from.y >= 62.0 and mark.to.y <= 88.0 }
 
-fn is_bar(mark: Mark) -> Bool {
-  mark.shape == :rect and mark.pen.stroke == "none" and mark.to.y - mark.from.y < 10.0
-}
-
 // This compares the whole of what's painted, and in order, so it notices which key is in front.
 test "at each moment a step shows what the animation does, without the bars" (
   sample: Sample,
@@ -80,7 +76,7 @@ test "at each moment a step shows what the animation does, without the bars" (
     for percent in [0, 10, 25, 40, 65, 85, 100] {
       time = moving_time * percent / 100
       expect step.at(time).filter(mark => not is_control(mark))
-        == animation.at(cue.span.begin + time).filter(mark => not is_bar(mark))
+        == animation.at(cue.span.begin + time).filter(mark => not picture.is_bar(mark))
     }
   }
 }
@@ -111,16 +107,8 @@ fn keys_in(marks: [Mark]) -> List<Int> {
 }
 
 test "each still has each stored key exactly once, in plain view" (sample: Sample) {
-  script = sample.script(12)
   deck = Deck(prepare(sample.board(12)))
-  var stored = Set.of(script.start)
-  var states: List<List<Int>> = [stored.keys().sorted()]
-  for operation in script.operations {
-    if operation.verb == :insert { stored.add(operation.key) }
-    if operation.verb == :delete { _ = stored.swap_remove(operation.key) }
-    states.push(stored.keys().sorted())
-  }
-
+  states = sample.stored_keys(12)
   for index, cue in deck.lesson.cues {
     done = deck.lesson.chapters.count(chapter => chapter.span.end() <= cue.span.end())
     is_between = deck.lesson.chapters[done - 1].span.end() == cue.span.end()
