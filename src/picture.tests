@@ -111,7 +111,8 @@ fn expect_legible(marks: [Mark], index: Size) {
   expect (channels(behind.pen.fill).sum() - channels(text.pen.fill).sum()).abs() > 3 * 128
 }
 
-data Tile { key: Int, mark: Mark }
+// A key, and the rectangle behind it.
+pub data Tile { key: Int, mark: Mark }
 
 // What hasn't been given a place in the tree yet.
 data Pieces { boxes: List<Mark> = [], edges: List<Mark> = [], tiles: List<Tile> = [] }
@@ -132,6 +133,11 @@ fn sort_out(marks: [Mark]) -> Pieces {
 
   pieces
 }
+
+// Every key that's painted, from least to greatest. Each has to be in plain view.
+pub fn tiles_on(marks: [Mark]) -> List<Tile> { sort_out(marks).tiles.sorted_by(tile => tile.key) }
+
+pub fn keys_on(marks: [Mark]) -> List<Int> { tiles_on(marks).map(tile => tile.key) }
 
 // A cell is a little wider than a tile. A node that has only one is written without its gap.
 fn gaps_in(box: Mark, tiles: [Tile], cell_width: F64) -> List<F64> {

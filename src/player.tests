@@ -270,64 +270,30 @@ fn Element.is_smooth(self) -> Bool {
 // Whether each animation starts from the value that it finds, and has no other running beside it.
 pub fn Movie.is_smooth(self) -> Bool { @root.is_smooth() }
 
-// The rest follows each key through the whole lesson, in the coordinates that the tree is drawn in.
-pub data Spot { x: Int, y: Int }
-
-pub data Move { begin: Int, end: Int, from: Spot, to: Spot }
-
-data Fade { end: Int, is_in: Bool }
-
-pub data DrawnKey {
+// One animation of a key's position.
+pub data Move {
   key: Int,
-  width: Int,
-  height: Int,
-  start: Spot,
-  starts_visible: Bool,
-  moves: List<Move> = [],
-  fades: List<Fade> = [],
+  begin: Int,
+  end: Int,
+  changes_height: Bool,
+  is_seen: Bool,  // Whether the key is showing as it sets off.
 }
 
-fn spot(text: Str) -> Spot {
-  [x, y] = text.words().list() else panic("{text} isn't a point")
-  Spot { x: whole(x), y: whole(y) }
-}
+fn Element.key_moves(self) -> List<Move> {
+  label = @children.first_where(child => child.attributes.get("class") == "key")
+    else return @children.flat_map(child => child.key_moves())
 
-fn read_key(group: Element) -> DrawnKey? {
-  [tile, label] = group.children else return none
-  if label.attributes.get("class") != "key" { return none }
-  var drawn = DrawnKey {
+  @changes.filter(change => change.attribute == "transform").map(change => Move {
     key: whole(label.text),
-    width: whole(tile.attributes["width"]),
-    height: whole(tile.attributes["height"]),
-    start: spot(group.attributes["transform"].trim_prefix("translate(").trim_suffix(")")),
-    starts_visible: group.attributes["opacity"] == "1",
-  }
-
-  for change in group.changes {
-    last = change.value(change.end)
-    if change.attribute == "opacity" {
-      drawn.fades.push(Fade { end: change.end, is_in: last == "1" })
-    } else if change.attribute == "transform" {
-      from = spot(change.values[0])
-      drawn.moves.push(Move { begin: change.begin, end: change.end, from, to: spot(last) })
-    }
-  }
-
-  drawn
+    begin: change.begin,
+    end: change.end,
+    changes_height: numbers(change.values[0])[1] != numbers(change.value(change.end))[1],
+    is_seen: @get("opacity", change.begin) != "0",
+  })
 }
 
-pub fn read_keys(svg: Str) -> List<DrawnKey> {
-  Movie.read(svg).root.children.flat_map(layer => layer.children.filter_map(each => read_key(each)))
-}
-
-// These two go by the changes that have finished.
-pub fn DrawnKey.is_visible(self, time: Int) -> Bool {
-  @fades.last_where(fade => fade.end <= time)?.is_in else @starts_visible
-}
-
-pub fn DrawnKey.spot(self, time: Int) -> Spot {
-  @moves.last_where(move => move.end <= time)?.to else @start
-}
+// Every move of every key, in the order that they're written.
+pub fn Movie.key_moves(self) -> List<Move> { @root.key_moves() }
 
 test "the player moves, stretches, fades and repaints as SMIL does" {
   movie = Movie.read("""
@@ -347,4 +313,20 @@ test "the player moves, stretches, fades and repaints as SMIL does" {
   expect movie.at(100)[0].to == Point { x: 136.0, y: 18.0 }  // The stretch wasn't frozen.
   expect [99, 100, 200].map(time => movie.at(time)[0].pen.fill) == ["#111111", "#222222", "#333333"]
   expect movie.at(350)[0].pen.opacity == 0.5 and movie.at(400).is_empty()
+}
+
+test "the player lists a key's moves, and knows which can be seen" {
+  movie = Movie.read("""
+    <svg xmlns='http://www.w3.org/2000/svg' viewBox='0 0 1280 720'>
+    <g transform='translate(0 0)' opacity='0'><text class='key'>7</text>
+    <animateTransform attributeName='transform' type='translate' values='0 0;8 0' begin='0ms' dur='1ms' fill='freeze'/>
+    <set attributeName='opacity' to='1' begin='1ms'/>
+    <animateTransform attributeName='transform' type='translate' values='8 0;8 4' begin='5ms' dur='9ms' fill='freeze'/>
+    </g></svg>
+    """)
+
+  expect movie.key_moves() == [
+    Move { key: 7, begin: 0, end: 1, changes_height: false, is_seen: false },
+    Move { key: 7, begin: 5, end: 14, changes_height: true, is_seen: true },
+  ]
 }

@@ -1,7 +1,7 @@
 import ./btree { Capacity, Side }
 import ./figure { Figure, outline }
 import ./picture { DrawnNode, Picture }
-import ./player { DrawnKey, Movie }
+import ./player { Movie }
 import ./questions
 import ./samples { Prepared, Sample, prepare, prepare_list }
 import ./script { Script }
@@ -21,25 +21,24 @@ test "every caption fits in three lines, even with the longest keys" (sample: Sa
   for cue in prepare(board, question_count: 30).lesson.cues { expect wrapped(cue.text).size <= 3 }
 }
 
-fn play(sample: Sample, speed: timeline.Speed) -> (Timeline, List<DrawnKey>) {
-  prepared = prepare(sample.board(25), speed)
-  (prepared.lesson, player.read_keys(draw(prepared.board, prepared.lesson)))
+fn film(prepared: Prepared) -> (Timeline, Movie) {
+  (prepared.lesson, Movie.read(draw(prepared.board, prepared.lesson)))
 }
 
-fn visible_keys(drawn: [DrawnKey], time: Int) -> List<Int> {
-  drawn.filter(each => each.is_visible(time)).map(each => each.key).sorted()
-}
+// A span's end is the next one's beginning, when the words and the colors have already changed.
+fn last_moment(span: Span) -> Int { span.end() - 1 }
 
 test "the SVG shows each stored key exactly once, in every scene" (sample: Sample) {
-  (lesson, drawn) = play(sample, 100)
+  (lesson, movie) = film(prepare(sample.board(25)))
   states = sample.stored_keys(25)
-  expect visible_keys(drawn, 0) == states[0]
+  expect picture.keys_on(movie.at(0)) == states[0]
 
   for index in 1..states.size {
     chapter = lesson.chapters[index].span
-    expect visible_keys(drawn, chapter.end() - 2) == states[index]
+    expect picture.keys_on(movie.at(last_moment(chapter))) == states[index]
     for cue in lesson.cues.filter(cue => chapter.begin <= cue.span.begin < chapter.end()) {
-      expect [states[index - 1], states[index]].has(visible_keys(drawn, cue.span.end() - 2))
+      keys = picture.keys_on(movie.at(last_moment(cue.span)))
+      expect keys == states[index - 1] or keys == states[index]
     }
   }
 }
@@ -48,18 +47,16 @@ test "in the SVG no key jumps, and at most one changes rows at a time" (
   sample: Sample,
   speed: timeline.Speed,
 ) {
-  (_, drawn) = play(sample, speed)
-  var climbs = List<player.Move>()
-  for each in drawn {
-    var at = each.start, free_from = 0
-    for move in each.moves {
-      expect move.from == at and move.begin >= free_from
-      at = move.to
-      free_from = move.end
-      if not each.is_visible(move.begin) { continue }
-      expect (move.end - move.begin) * speed >= 600 * 100
-      if move.from.y != move.to.y { climbs.push(move) }
-    }
+  (_, movie) = film(prepare(sample.board(25), speed))
+  expect movie.is_smooth()
+
+  var free_from = Map<Int, Int>(), climbs = List<player.Move>()
+  for move in movie.key_moves() {
+    expect (free_from.get(move.key) else 0) <= move.begin < move.end
+    free_from[move.key] = move.end
+    if not move.is_seen { continue }
+    expect (move.end - move.begin) * speed >= 600 * 100
+    if move.changes_height { climbs.push(move) }
   }
 
   climbs.sort_by(move => move.begin)
@@ -67,34 +64,27 @@ test "in the SVG no key jumps, and at most one changes rows at a time" (
 }
 
 test "in the SVG no key rests on another, and each row is in order" (sample: Sample) {
-  (lesson, drawn) = play(sample, 100)
+  (lesson, movie) = film(prepare(sample.board(25)))
   for cue in lesson.cues {
-    time = cue.span.end() - 2
-    shown = drawn.filter(each => each.is_visible(time)).sorted_by(each => each.key)
-    spots = shown.map(each => each.spot(time))
-    for later in 0..shown.size {
-      for earlier in 0..later {
-        if (spots[later].y - spots[earlier].y).abs() < shown[later].height {
-          expect spots[earlier].x + shown[earlier].width <= spots[later].x
-        }
+    tiles = picture.tiles_on(movie.at(last_moment(cue.span))).map(tile => tile.mark)
+    for index, later in tiles {
+      for earlier in tiles[..index] {
+        is_level = earlier.from.y < later.to.y and later.from.y < earlier.to.y
+        if is_level { expect earlier.to.x <= later.from.x }
       }
     }
   }
 }
 
-fn film(prepared: Prepared) -> (Timeline, Movie) {
-  (prepared.lesson, Movie.read(draw(prepared.board, prepared.lesson)))
-}
-
 // When a cue's motion has just ended, and when the cue is about to.
 fn rests(lesson: Timeline, cue: Cue) -> List<Int> {
-  last = cue.span.end() - 1
+  last = last_moment(cue.span)
   [min(lesson.motion(cue).end(), last), last]
 }
 
 test "the SVG shows a split stage by stage" {
   (lesson, movie) = film(prepare_list("start 1 2 3 4 insert 5"))
-  expect lesson.cues.map(cue => Picture.of(movie, cue.span.end() - 1).root.shown()) == [
+  expect lesson.cues.map(cue => Picture.of(movie, last_moment(cue.span)).root.shown()) == [
     "((1) 2 (3 4))",
     "((1) 2 (3 4))",
     "((1) 2 (3 4))",
@@ -127,7 +117,7 @@ test "in the SVG each node is where the layout put it, given the scene before" (
   var layout = Layout {}
   for cue in lesson.cues {
     layout = stage.arrange(cue.scene.figure, layout)
-    lefts = Picture.of(movie, cue.span.end() - 1).root
+    lefts = Picture.of(movie, last_moment(cue.span)).root
       .nodes()
       .map(node => { ((node.box.from.x - 40.0) / node.box.pen.scale).round() })
 
@@ -211,7 +201,7 @@ test "in the SVG the right words, and only those, are showing from start to end 
 
   var begin = 0
   for index, cue in lesson.cues {
-    for time in [begin, cue.span.end() - 1] {
+    for time in [begin, last_moment(cue.span)] {
       expect picture.words_on(movie.at(time)).join(" ") == pages[index]
     }
 
@@ -237,7 +227,7 @@ test "the longest keys are still in plain view, and so are the words about them"
   keys = List.filled_by(7, index => Int.min_value() + index).map(key => "{key}").join(" ")
   (lesson, movie) = film(prepare_list("insert {keys} search {keys} delete {keys}"))
   for cue in lesson.cues {
-    time = cue.span.end() - 1
+    time = last_moment(cue.span)
     expect Picture.of(movie, time).root.shown() == outline(cue.scene.figure, as_drawn: true)
     expect picture.words_on(movie.at(time)).join(" ").ends_with(cue.text)
   }
@@ -253,7 +243,7 @@ fn highlights(seen: Picture) -> Text {
 
 fn highlights_in(text: Str) -> List<Text> {
   (lesson, movie) = film(prepare_list(text))
-  lesson.cues[1..].map(cue => highlights(Picture.of(movie, cue.span.end() - 1)))
+  lesson.cues[1..].map(cue => highlights(Picture.of(movie, last_moment(cue.span))))
 }
 
 test "the colors of an insertion that splits twice" {
@@ -304,7 +294,7 @@ test "blue marks the path of a search, and the arrow points where the key is or 
     begin = lesson.chapters[index + 1].span.begin
     cues = lesson.cues.filter(cue => cue.span.begin >= begin)
     for depth in 0..search_path(Picture.of(movie, begin - 1).root, operation.key).size {
-      time = cues[depth].span.end() - 1
+      time = last_moment(cues[depth].span)
       seen = Picture.of(movie, time)
       path = search_path(seen.root, operation.key)
       expect seen.painted(:blue) == path[..depth + 1]
@@ -331,7 +321,7 @@ test "a node is red if it needs repair, and green only during a repair" (sample:
   var had_red = false, had_green = false
   for cue in lesson.cues {
     if lesson.chapters.any(chapter => chapter.span.begin == cue.span.begin) { had_green = false }
-    seen = Picture.of(movie, cue.span.end() - 1)
+    seen = Picture.of(movie, last_moment(cue.span))
     red = seen.painted(:red)
     has_green = seen.painted(:green) != []
     if has_hole(cue.scene.figure) {
@@ -358,7 +348,7 @@ test "one key at most is gold, and a key is gold all the way from one row to ano
   (lesson, movie) = film(prepare(sample.board(12)))
   var earlier = rows_of(Picture.of(movie, 0))
   for cue in lesson.cues {
-    seen = Picture.of(movie, cue.span.end() - 1)
+    seen = Picture.of(movie, last_moment(cue.span))
     expect seen.gold_keys.size <= 1 and seen.loose_keys.all(key => seen.gold_keys == [key])
 
     rows = rows_of(seen)
@@ -387,7 +377,7 @@ test "the key to watch, and no other, is gold from the first moment of its scene
 ) {
   (lesson, movie) = film(prepare(sample.board(12), speed))
   for cue in lesson.cues {
-    at_rest = Picture.of(movie, cue.span.end() - 1)
+    at_rest = Picture.of(movie, last_moment(cue.span))
     moving_time = rests(lesson, cue)[0] - cue.span.begin
     for percent in [0, 20, 50, 80] {
       marks = movie.at(cue.span.begin + moving_time * percent / 100)
@@ -439,7 +429,7 @@ test "at every level, the pictures and captions show the repair that a student w
   operations = start[..10].map(key => script.Operation { verb: :delete, key })
   board = storyboard.stage(Script { start, operations }, sample.capacity, sample.preferred)
   (lesson, movie) = film(prepare(board))
-  times = lesson.cues.filter(cue => cue.voice == :narration).map(cue => cue.span.end() - 1)
+  times = lesson.cues.filter(cue => cue.voice == :narration).map(cue => last_moment(cue.span))
   for index, time in times {
     if not picture.words_on(movie.at(time)).join(" ").ends_with("one key short.") { continue }
     predicted = predict(Picture.of(movie, time), sample.capacity, sample.preferred)

@@ -102,10 +102,6 @@ test "a step starts where the last one rested, moves once, and rests as its stil
   }
 }
 
-fn keys_in(marks: [Mark]) -> List<Int> {
-  marks.filter_map(mark => if mark.shape is :key(key) { key } else { none }).sorted()
-}
-
 test "each still has each stored key exactly once, in plain view" (sample: Sample) {
   deck = Deck(prepare(sample.board(12)))
   states = sample.stored_keys(12)
@@ -123,7 +119,8 @@ test "a step's file holds its own words, and no key but its own and the last ste
   deck = Deck(prepare(sample.board(12)))
   for index in 0..deck.lesson.cues.size {
     step = deck.step(index)
-    keys = Set.of(keys_in(step.at(-1)) + keys_in(deck.step(max(index - 1, 0)).at(-1)))
+    keys =
+      Set.of(picture.keys_on(step.at(-1)) + picture.keys_on(deck.step(max(index - 1, 0)).at(-1)))
     painted = picture.words_on(step.at(-1)) + keys.map(key => "{key}")
     expect step.all_text().join(" ").words().list().sorted()
       == painted.join(" ").words().list().sorted()
