@@ -39,11 +39,15 @@ pub fn Animation.new(take opening: Frame) -> Animation {
 
 fn changes_rows(from: Pose, to: Pose) -> Bool { to.is_in_node and from.at.y != to.at.y }
 
+// A key that changes rows is in its lane, above the lower row, for this part of its move.
+const lane_begin_percent = 25
+const lane_end_percent = 70
+
 // If a key changes rows, the rest wait until it's out of their way, and stop before it lands.
 fn time_to_shift(current: Frame, next: Frame, span: Span) -> Span {
   has_traveler =
     next.any((sprite, to) => current.get(sprite) is some(from) and changes_rows(from, to))
-  if has_traveler { span.part(25, 70) } else { span.part(0, 50) }
+  if has_traveler { span.part(lane_begin_percent, lane_end_percent) } else { span.part(0, 50) }
 }
 
 // Moves everything to its pose in the next frame, within `span`.
@@ -79,7 +83,7 @@ fn Track.leave(edit self, sprite: Sprite, span: Span) {
   @changes.add(fade(1, 0, span))
   if sprite is :key(_) {
     sunk = Point { ..@last.at, y: @last.at.y + clearance }
-    @changes.add(slide(@last.at, sunk, span))
+    @changes.add(move_straight(@last.at, sunk, span))
     @last.at = sunk
   }
 }
@@ -89,7 +93,7 @@ fn Track.move(edit self, sprite: Sprite, to: Pose, span: Span) {
   if changes_rows(from, to) {
     @changes.add(travel(from.at, to.at, span))
   } else if from.at != to.at {
-    @changes.add(slide(from.at, to.at, span))
+    @changes.add(move_straight(from.at, to.at, span))
   }
 
   if from.reach != to.reach { @stretches.add(stretch(sprite, from.reach, to.reach, span)) }
@@ -99,7 +103,17 @@ pub fn Span.timing(self) -> Text { "begin='{@begin}ms' dur='{@length}ms' fill='f
 
 const easing = ".4 0 .2 1"
 const one_leg = "calcMode='spline' keyTimes='0;1' keySplines='{easing}'"
-const three_legs = "calcMode='spline' keyTimes='0;.25;.7;1' keySplines='{easing};{easing};{easing}'"
+
+const three_legs = "calcMode='spline' "
+  + "keyTimes='0;{fraction(lane_begin_percent)};{fraction(lane_end_percent)};1' "
+  + "keySplines='{easing};{easing};{easing}'"
+
+// Writes 70 percent as .7.
+fn fraction(percent: Int) -> Text {
+  require 0 <= percent < 100
+
+  ".{percent.zero_pad(2).trim_suffix("0")}"
+}
 
 fn fade(from: Int, to: Int, span: Span) -> Text {
   "<animate attributeName='opacity' values='{from};{to}' {span.timing()}/>\n"
@@ -111,10 +125,12 @@ fn translate(stops: [Point], pacing: Str, span: Span) -> Text {
     + "{span.timing()} {pacing}/>\n"
 }
 
-fn slide(from: Point, to: Point, span: Span) -> Text { translate([from, to], one_leg, span) }
+fn move_straight(from: Point, to: Point, span: Span) -> Text {
+  translate([from, to], one_leg, span)
+}
 
 // Goes up or down, along the space above the lower row, and up or down again, so that the key
-// doesn't slide over the other keys of either row.
+// doesn't pass over the other keys of either row.
 fn travel(from: Point, to: Point, span: Span) -> Text {
   lane = max(from.y, to.y) - clearance
   translate([from, Point { ..from, y: lane }, Point { ..to, y: lane }, to], three_legs, span)
@@ -187,7 +203,7 @@ fn Track.rest_at_end(edit self, sprite: Sprite, is_shown: Bool, wait: Span) {
   is_traveler = is_shown and changes_rows(from, @last)
   if wait.length == 0 or is_traveler { return }
 
-  if from.at != @last.at { @changes.add(slide(from.at, from.at, wait)) }
+  if from.at != @last.at { @changes.add(move_straight(from.at, from.at, wait)) }
   if from.reach != @last.reach {
     @stretches.add(stretch(sprite, from.reach, from.reach, wait))
   }

@@ -21,6 +21,12 @@ fn animate(frames: [Frame]) -> Text {
   animation.svg(view)
 }
 
+test fraction {
+  5  => ".05"
+  25 => ".25"
+  70 => ".7"
+}
+
 test "what stays still has no animation" {
   expect not animate([key_at(10, 300), key_at(10, 300)]).contains("<animate")
 }
