@@ -1,11 +1,11 @@
 // Puts the whole SVG together: a 16:9 slide with a heading, the moving tree and a caption.
 import codec
-import ./animation { Animation, Span }
 import ./captions
 import ./frame { View, area_width }
 import ./layout { Layout }
 import ./storyboard { Storyboard }
 import ./timeline { Chapter, Cue, Timeline }
+import ./tracks { Span, Tracks }
 
 pub fn draw(board: Storyboard, lesson: Timeline) -> Text {
   view = View.fit(board.scenes())
@@ -50,13 +50,13 @@ pub fn compose(
 fn tree(lesson: Timeline, view: View) -> Text {
   opening = lesson.cues[0].scene
   var places = view.stage.arrange(opening.figure, Layout {})
-  var movie = Animation(view.frame(opening, places))
+  var sprites = Tracks(view.frame(opening, places))
   for cue in lesson.cues[1..] {
     places = view.stage.arrange(cue.scene.figure, places)
-    movie.advance(view.frame(cue.scene, places), lesson.motion(cue))
+    sprites.advance(view.frame(cue.scene, places), lesson.motion(cue))
   }
 
-  movie.svg(view)
+  sprites.svg(view)
 }
 
 // A viewer that doesn't animate shows what comes first, and what comes last stays up at the end.

@@ -1,5 +1,5 @@
 // Writes a lesson as slides that the lecturer clicks through. Each cue is one step.
-import ./animation { Flipbook }
+import ./flipbook { Flipbook }
 import ./frame { View }
 import ./layout { Layout }
 import ./slide

@@ -1,7 +1,7 @@
 // Decides when each scene is shown, and for how long.
-import ./animation { Span }
 import ./questions { Question }
 import ./storyboard { Scene, Storyboard }
+import ./tracks { Span }
 
 // A percentage of the normal speed.
 pub type Speed = Int where 10 <= it <= 1000, "has to be from 10 to 1000"

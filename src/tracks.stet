@@ -1,6 +1,5 @@
-// Writes a run of frames as SVG. Each sprite is one element for the whole lesson, with a SMIL
-// animation for each change to its pose, so whatever stays still costs nothing. A Flipbook writes
-// the same moves, each by itself.
+// Follows each sprite through a run of frames, and writes it as one SVG element, with a SMIL
+// animation for each change to its pose. So whatever stays still costs nothing.
 //
 // This builds plain text because Html takes no values in SMIL's attributes. Only numbers and fixed
 // names go into it.
@@ -18,23 +17,31 @@ fn Span.part(self, from_percent: Int, to_percent: Int) -> Span {
   }
 }
 
-type Track {
-  first: Pose,
-  last: Pose,  // This is kept while the sprite is hidden.
-  is_shown_at_first: Bool,
+// A hidden sprite still has a pose: the one that it left in, or will first appear in.
+pub data Appearance { pose: Pose, is_shown: Bool }
+
+fn Appearance.opacity(self) -> Int {
+  if @is_shown { 1 } else { 0 }
+}
+
+pub type Track {
+  first: Appearance,
+  pub readonly last: Appearance,
   changes: Text = "",    // These animate the sprite's group.
   stretches: Text = "",  // These animate the shape inside it.
 }
 
-pub type Animation { tracks: Map<Sprite, Track>, current: Frame }
+fn Track.new(pose: Pose, is_shown: Bool) -> Track {
+  first = Appearance { pose, is_shown }
+  Track { first, last: first }
+}
 
-pub fn Animation.new(take opening: Frame) -> Animation {
-  var tracks = Map<Sprite, Track>()
-  for sprite, pose in opening {
-    tracks[sprite] = Track { first: pose, last: pose, is_shown_at_first: true }
-  }
+pub type Tracks { by_sprite: Map<Sprite, Track>, current: Frame }
 
-  Animation { tracks, current: opening }
+pub fn Tracks.new(take opening: Frame) -> Tracks {
+  var by_sprite = Map<Sprite, Track>()
+  for sprite, pose in opening { by_sprite[sprite] = Track(pose, is_shown: true) }
+  Tracks { by_sprite, current: opening }
 }
 
 fn changes_rows(from: Pose, to: Pose) -> Bool { to.is_in_node and from.at.y != to.at.y }
@@ -44,34 +51,34 @@ const lane_begin_percent = 25
 const lane_end_percent = 70
 
 // If a key changes rows, the rest wait until it's out of their way, and stop before it lands.
-fn time_to_shift(current: Frame, next: Frame, span: Span) -> Span {
+pub fn time_to_shift(current: Frame, next: Frame, span: Span) -> Span {
   has_traveler =
     next.any((sprite, to) => current.get(sprite) is some(from) and changes_rows(from, to))
   if has_traveler { span.part(lane_begin_percent, lane_end_percent) } else { span.part(0, 50) }
 }
 
 // Moves everything to its pose in the next frame, within `span`.
-pub fn Animation.advance(edit self, take next: Frame, span: Span) {
+pub fn Tracks.advance(edit self, take next: Frame, span: Span) {
   shift = time_to_shift(@current, next, span)
   for sprite, _ in @current {
-    if not next.has(sprite) { @tracks[sprite].leave(sprite, shift) }
+    if not next.has(sprite) { @by_sprite[sprite].leave(sprite, shift) }
   }
 
   for sprite, to in next {
     from = @current.get(sprite)
     if from == to { continue }
 
-    edit track =
-      @tracks.get_or_insert(sprite, Track { first: to, last: to, is_shown_at_first: false })
+    edit track = @by_sprite.get_or_insert(sprite, Track(to, is_shown: false))
 
     // Colors change with the caption, even on what waits before it moves.
-    if track.last.paint != to.paint { track.changes.add(repaint(to.paint, span.begin)) }
+    if track.last.pose.paint != to.paint { track.changes.add(repaint(to.paint, span.begin)) }
     if from is none {
       // One that's been shown before gets to its new place while it can't be seen.
       track.move(sprite, to, Span { begin: span.begin - 1, length: 1 })
       track.changes.add(fade(0, 1, shift))
+      track.last.is_shown = true
     } else {
-      track.move(sprite, to, if changes_rows(track.last, to) { span } else { shift })
+      track.move(sprite, to, if changes_rows(track.last.pose, to) { span } else { shift })
     }
   }
 
@@ -81,15 +88,16 @@ pub fn Animation.advance(edit self, take next: Frame, span: Span) {
 // A deleted key sinks as it fades, so that it can't be mistaken for one that's being covered.
 fn Track.leave(edit self, sprite: Sprite, span: Span) {
   @changes.add(fade(1, 0, span))
+  @last.is_shown = false
   if sprite is :key(_) {
-    sunk = Point { ..@last.at, y: @last.at.y + clearance }
-    @changes.add(move_straight(@last.at, sunk, span))
-    @last.at = sunk
+    sunk = Point { ..@last.pose.at, y: @last.pose.at.y + clearance }
+    @changes.add(move_straight(@last.pose.at, sunk, span))
+    @last.pose.at = sunk
   }
 }
 
 fn Track.move(edit self, sprite: Sprite, to: Pose, span: Span) {
-  from = replace(edit @last, to)
+  from = replace(edit @last.pose, to)
   if changes_rows(from, to) {
     @changes.add(travel(from.at, to.at, span))
   } else if from.at != to.at {
@@ -150,86 +158,58 @@ fn repaint(paint: frame.Paint, time: Int) -> Text {
 }
 
 // Later layers are drawn over earlier ones.
-table layer(sprite: Sprite) -> Int {
+pub table layer(sprite: Sprite) -> Int {
   :edge(_) => 0
   :node(_) => 1
   :pointer => 2
   :key(_)  => 3
 }
 
-pub fn Animation.svg(self, view: View) -> Text {
+pub fn Tracks.into_map(take self) -> Map<Sprite, Track> { @by_sprite }
+
+// A viewer that can't animate shows the opening frame.
+pub fn Tracks.svg(self, view: View) -> Text {
   var groups = ""
-  for sprite in @tracks.keys().sorted_by(sprite => layer(sprite)) {
-    groups.add(group(sprite, @tracks[sprite], view))
+  for sprite in @by_sprite.keys().sorted_by(sprite => layer(sprite)) {
+    track = @by_sprite[sprite]
+    groups.add(track.svg(sprite, still: track.first, view: view))
   }
 
   groups
 }
 
-pub type Flipbook {
-  current: Frame? = none,
-  // Within a layer, the animation stacks sprites in the order that they first appear.
-  arrivals: Map<Sprite, Int> = Map(),
-}
-
-pub fn Flipbook.new() -> Flipbook { Flipbook {} }
-
-// Writes just the move to the next frame, which begins at time 0 and takes `length` milliseconds.
-// A viewer that can't animate shows where it ends. The first frame is still.
-pub fn Flipbook.turn(edit self, take next: Frame, length: Int, view: View) -> Text {
-  for sprite, _ in next {
-    if not @arrivals.has(sprite) { @arrivals[sprite] = @arrivals.size }
-  }
-
-  var move = Animation(@current.take() else next), groups = ""
-  span = Span { begin: 0, length }
-  wait = Span { begin: 0, length: time_to_shift(move.current, next, span).begin }
-  move.advance(next, span)
-  for sprite in move.tracks.keys().sorted_by(sprite => (layer(sprite), @arrivals[sprite])) {
-    edit track = move.tracks[sprite]
-    track.rest_at_end(sprite, next.has(sprite), wait)
-    groups.add(group(sprite, track, view))
-  }
-
-  @current = next
-  groups
-}
-
-// Makes the last pose the one that shows when nothing animates it. So a sprite that waits before it
-// changes has to be held in its old pose until then.
-fn Track.rest_at_end(edit self, sprite: Sprite, is_shown: Bool, wait: Span) {
-  from = replace(edit @first, @last)
-  was_shown = replace(edit @is_shown_at_first, is_shown)
-  is_traveler = is_shown and changes_rows(from, @last)
+// With `last` as its still, a sprite that waits before it changes would look as if it already had.
+// This keeps it as it was at first, until the wait is over.
+pub fn Track.hold_first(edit self, sprite: Sprite, wait: Span) {
+  (from, to) = (@first.pose, @last.pose)
+  is_traveler = @last.is_shown and changes_rows(from, to)
   if wait.length == 0 or is_traveler { return }
 
-  if from.at != @last.at { @changes.add(move_straight(from.at, from.at, wait)) }
-  if from.reach != @last.reach {
+  if from.at != to.at { @changes.add(move_straight(from.at, from.at, wait)) }
+  if from.reach != to.reach {
     @stretches.add(stretch(sprite, from.reach, from.reach, wait))
   }
 
-  if was_shown != is_shown {
-    opacity = if was_shown { 1 } else { 0 }
-    @changes.add(fade(opacity, opacity, wait))
+  if @first.is_shown != @last.is_shown {
+    @changes.add(fade(@first.opacity(), @first.opacity(), wait))
   }
 }
 
-fn group(sprite: Sprite, track: Track, view: View) -> Text {
-  pose = track.first
-  opacity = if track.is_shown_at_first { 1 } else { 0 }
+// `still` is how the sprite looks while nothing animates it, and in a viewer that can't animate.
+pub fn Track.svg(self, sprite: Sprite, still: Appearance, view: View) -> Text {
+  pose = still.pose
   """
-    <g transform='translate({pose.at.x} {pose.at.y})' opacity='{opacity}' fill='{pose.paint.fill}' stroke='{pose.paint.stroke}'>
-    {shape(sprite, track, view)}
-    {track.changes}</g>
+    <g transform='translate({pose.at.x} {pose.at.y})' opacity='{still.opacity()}' fill='{pose.paint.fill}' stroke='{pose.paint.stroke}'>
+    {@shape(sprite, pose.reach, view)}
+    {@changes}</g>
 
     """
 }
 
-fn shape(sprite: Sprite, track: Track, view: View) -> Text {
-  reach = track.first.reach
+fn Track.shape(self, sprite: Sprite, reach: Int, view: View) -> Text {
   match sprite {
-    :edge(_) => "<line x2='{reach}' y2='{node_height - view.row_pitch}' stroke-width='2'>\n{track.stretches}</line>"
-    :node(_) => "<rect y='{-node_height / 2}' width='{reach}' height='{node_height}' rx='8' stroke-width='2'>\n{track.stretches}</rect>"
+    :edge(_) => "<line x2='{reach}' y2='{node_height - view.row_pitch}' stroke-width='2'>\n{@stretches}</line>"
+    :node(_) => "<rect y='{-node_height / 2}' width='{reach}' height='{node_height}' rx='8' stroke-width='2'>\n{@stretches}</rect>"
     :pointer => "<path d='M0 -2l-8 -13h16z' stroke-linejoin='round'/>"
     :key(key) => {
       width = view.stage.cell_width - 4

@@ -1,6 +1,6 @@
 import ./layout { Stage }
 
-const view = View {
+pub const view = View {
   stage: Stage { cell_width: 40, width: 900, opening_left: 0 },
   width: 900,
   height: 400,
@@ -13,12 +13,12 @@ fn key_at(x: Int, y: Int) -> Frame {
 }
 
 fn animate(frames: [Frame]) -> Text {
-  var animation = Animation(frames[0])
+  var sprites = Tracks(frames[0])
   for index in 1..frames.size {
-    animation.advance(frames[index], Span { begin: index * 2000, length: 1000 })
+    sprites.advance(frames[index], Span { begin: index * 2000, length: 1000 })
   }
 
-  animation.svg(view)
+  sprites.svg(view)
 }
 
 test fraction {
@@ -48,23 +48,17 @@ test "a deleted key sinks as it fades, and moves to its next place before it's s
   expect svg.contains("values='10 358;50 358' begin='3999ms' dur='1ms'")
 }
 
-test "the rest only move while a key that changes rows is in its lane" {
+// Key 7 goes up a row, and key 8 takes its place.
+pub fn climb_and_shift() -> (Frame, Frame) {
   var before = key_at(10, 300), after = key_at(90, 180)
   before[:key(8)] = Pose { ..before[:key(7)], at: Point { x: 50, y: 300 } }
   after[:key(8)] = before[:key(7)]
+  (before, after)
+}
+
+test "the rest only move while a key that changes rows is in its lane" {
+  (before, after) = climb_and_shift()
   svg = animate([before, after])
   expect svg.contains("keyTimes='0;.25;.7;1'")
   expect svg.contains("values='50 300;10 300' begin='2250ms' dur='450ms'")
-}
-
-test "a move by itself is drawn where it ends, and what waits is held where it was" {
-  var before = key_at(10, 300), after = key_at(90, 180)
-  before[:key(8)] = Pose { ..before[:key(7)], at: Point { x: 50, y: 300 } }
-  after[:key(8)] = before[:key(7)]
-  var book = Flipbook()
-  _ = book.turn(before, 1000, view)
-  svg = book.turn(after, 1000, view)
-  expect svg.contains("translate(90 180)") and svg.contains("translate(10 300)")
-  expect svg.contains("values='50 300;50 300' begin='0ms' dur='250ms'")
-  expect svg.contains("values='50 300;10 300' begin='250ms' dur='450ms'")
 }
