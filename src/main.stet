@@ -1,12 +1,12 @@
 import cli
 import io
+import ./animation
 import ./btree
 import ./failure { Failure }
 import ./input { Input }
 import ./out_file
 import ./questions
 import ./sheet
-import ./slide
 import ./steps_folder
 import ./storyboard
 import ./timeline
@@ -56,7 +56,7 @@ fn run(options: Options) {
     if options.steps is some(folder) {
       steps_folder.save(folder.path(), board, lesson)
     } else {
-      out_file.save_or_print(options.out?.path(), slide.draw(board, lesson), input.source)
+      out_file.save_or_print(options.out?.path(), animation.draw(board, lesson), input.source)
     }
 
     if options.handout_medium() is some(medium) {

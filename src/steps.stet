@@ -2,7 +2,7 @@
 import ./flipbook { Flipbook }
 import ./frame { View }
 import ./layout { Layout }
-import ./slide
+import ./page { Page }
 import ./storyboard { Storyboard }
 import ./timeline { Chapter, Timeline }
 
@@ -47,17 +47,16 @@ pub fn draw<E>(board: Storyboard, lesson: Timeline, save: fn(Str, Str) fails E) 
   var places = Layout {}, book = Flipbook()
   for index, cue in lesson.cues {
     places = view.stage.arrange(cue.scene.figure, places)
-    sprites = book.turn(view.frame(cue.scene, places), lesson.motion(cue).length, view)
-    heading = slide.heading(lesson.chapter_of(cue))
-    svg = slide.compose(
-      board,
+    slide = Page {
+      capacity: board.capacity,
       view,
-      heading,
-      sprites,
-      slide.caption(cue),
-      "{controls(index + 1, count)}\n{own_mark}",
-    )
-    save(step_name(index + 1, count), svg)
+      headings: page.heading(lesson.chapter_of(cue)),
+      sprites: book.turn(view.frame(cue.scene, places), lesson.motion(cue).length, view),
+      words: page.caption(cue),
+      extras: "{controls(index + 1, count)}\n{own_mark}",
+    }
+
+    save(step_name(index + 1, count), slide.svg())
   }
 
   save(contents_name, contents(lesson))
@@ -150,7 +149,7 @@ fn contents_row(lesson: Timeline, chapter: Chapter, top: Int) -> Text {
   """
     <a href='{step_name(first + 1, lesson.cues.size)}'>
     <rect x='40' y='{top}' width='1200' height='34' rx='6' fill='{fill}'/>
-    <text x='56' y='{baseline}' font-weight='bold'>{slide.escaped(chapter.title)}<tspan dx='14' font-weight='normal' fill='#566173'>{chapter.counter}</tspan></text>
+    <text x='56' y='{baseline}' font-weight='bold'>{page.escaped(chapter.title)}<tspan dx='14' font-weight='normal' fill='#566173'>{chapter.counter}</tspan></text>
     {question}<text x='1224' y='{baseline}' text-anchor='end'>Step {first + 1}</text>
     </a>
 

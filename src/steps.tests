@@ -1,3 +1,4 @@
+import ./animation
 import ./picture { Picture }
 import ./player { Mark, Movie, Point }
 import ./samples { Prepared, Sample, prepare, prepare_list }
@@ -54,7 +55,7 @@ fn Deck.new(prepared: Prepared) -> Deck {
   Prepared { board, lesson, .. } = prepared
   var files = Map<Text, Text>()
   draw(board, lesson, (name, svg) => files[name] = svg)
-  Deck { lesson, animation: slide.draw(board, lesson), files }
+  Deck { lesson, animation: animation.draw(board, lesson), files }
 }
 
 fn file_of(index: Int) -> Text { "step-{(index + 1).zero_pad(3)}.svg" }
@@ -69,14 +70,14 @@ test "at each moment a step shows what the animation does, without the bars" (
   speed: timeline.Speed,
 ) {
   deck = Deck(prepare(sample.board(8), speed))
-  animation = Movie.read(deck.animation)
+  whole = Movie.read(deck.animation)
   for index, cue in deck.lesson.cues {
     step = deck.step(index)
     moving_time = min(deck.lesson.motion(cue).length, cue.span.length - 1)
     for percent in [0, 10, 25, 40, 65, 85, 100] {
       time = moving_time * percent / 100
       expect step.at(time).filter(mark => not is_control(mark))
-        == animation.at(cue.span.begin + time).filter(mark => not picture.is_bar(mark))
+        == whole.at(cue.span.begin + time).filter(mark => not picture.is_bar(mark))
     }
   }
 }

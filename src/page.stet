@@ -1,76 +1,36 @@
-// Puts the whole SVG together: a 16:9 slide with a heading, the moving tree and a caption.
+// The page that the animation and each step are drawn on: a heading, the tree and a caption.
 import codec
+import ./btree { Capacity }
 import ./captions
 import ./frame { View, area_width }
-import ./layout { Layout }
-import ./storyboard { Storyboard }
-import ./timeline { Chapter, Cue, Timeline }
-import ./tracks { Span, Tracks }
+import ./timeline { Chapter, Cue }
 
-pub fn draw(board: Storyboard, lesson: Timeline) -> Text {
-  view = View.fit(board.scenes())
-  whole = Span { begin: 0, length: lesson.length() }
-  headings = lesson.chapters.map(chapter => shown_during(chapter.span, whole, heading(chapter)))
-  words = lesson.cues.map(cue => shown_during(cue.span, whole, caption(cue) + countdown(cue)))
-  progress_bar = """
-    <rect y='715' width='0' height='5' fill='#6ea3ff'>
-    <animate attributeName='width' values='0;1280' {whole.timing()}/>
-    </rect>
-    """
-
-  compose(board, view, headings.join(""), tree(lesson, view), words.join(""), progress_bar)
+// Each Text is a piece of SVG.
+pub data Page {
+  capacity: Capacity,
+  view: View,
+  headings: Text,
+  sprites: Text,  // These are in the view's coordinates.
+  words: Text,
+  extras: Text,  // These are drawn over the rest.
 }
 
-// `extras` are drawn over the rest.
-pub fn compose(
-  board: Storyboard,
-  view: View,
-  headings: Str,
-  sprites: Str,
-  words: Str,
-  extras: Str,
-) -> Text {
-  scale = F64(area_width) / F64(view.width)
+pub fn Page.svg(self) -> Text {
+  scale = F64(area_width) / F64(@view.width)
   """
     <svg xmlns='http://www.w3.org/2000/svg' viewBox='0 0 1280 720' font-family='Helvetica, Arial, sans-serif' fill='#16202e'>
     <title>A B-tree rebalances</title>
     <rect width='1280' height='720' fill='#fcfcfa'/>
-    <text x='1240' y='52' font-size='22' text-anchor='end' fill='#566173'>{captions.rules(board.capacity)}</text>
-    {headings}
+    <text x='1240' y='52' font-size='22' text-anchor='end' fill='#566173'>{captions.rules(@capacity)}</text>
+    {@headings}
     <g transform='translate(40 88) scale({scale.to_fixed(9)})' font-size='20' font-weight='bold' text-anchor='middle'>
-    {sprites}</g>
+    {@sprites}</g>
     <rect y='580' width='1280' height='140' fill='#16202e'/>
-    {words}
-    {extras}
+    {@words}
+    {@extras}
     </svg>
 
     """
-}
-
-fn tree(lesson: Timeline, view: View) -> Text {
-  opening = lesson.cues[0].scene
-  var places = view.stage.arrange(opening.figure, Layout {})
-  var sprites = Tracks(view.frame(opening, places))
-  for cue in lesson.cues[1..] {
-    places = view.stage.arrange(cue.scene.figure, places)
-    sprites.advance(view.frame(cue.scene, places), lesson.motion(cue))
-  }
-
-  sprites.svg(view)
-}
-
-// A viewer that doesn't animate shows what comes first, and what comes last stays up at the end.
-fn shown_during(span: Span, whole: Span, content: Str) -> Text {
-  var group = "<g display='{if span.begin == 0 { "inline" } else { "none" }}'>\n{content}"
-  if span.begin > 0 {
-    group.add("<set attributeName='display' to='inline' begin='{span.begin}ms'/>\n")
-  }
-
-  if span.end() < whole.end() {
-    group.add("<set attributeName='display' to='none' begin='{span.end()}ms'/>\n")
-  }
-
-  group + "</g>\n"
 }
 
 pub fn escaped(text: Str) -> Text { codec.escape_markup(text, ascii_set("&<>")) }
@@ -113,16 +73,6 @@ pub fn caption(cue: Cue) -> Text {
     :question(number) => card("QUESTION {number}: PAUSE AND PREDICT", cue.text, "#ffe58a")
     :answer(number) => card("ANSWER {number}", cue.text, "#c4f0d4")
   }
-}
-
-fn countdown(cue: Cue) -> Text {
-  if cue.voice is not :question(_) { return "" }
-  """
-    <rect y='576' width='1280' height='6' fill='#d97706'>
-    <animate attributeName='width' values='1280;0' {cue.span.timing()}/>
-    </rect>
-
-    """
 }
 
 fn card(label: Str, text: Str, color: Str) -> Text {

@@ -1,0 +1,65 @@
+// Writes a lesson as one SVG that plays by itself.
+import ./frame { View }
+import ./layout { Layout }
+import ./page { Page }
+import ./storyboard { Storyboard }
+import ./timeline { Cue, Timeline }
+import ./tracks { Span, Tracks }
+
+pub fn draw(board: Storyboard, lesson: Timeline) -> Text {
+  view = View.fit(board.scenes())
+  whole = Span { begin: 0, length: lesson.length() }
+  headings =
+    lesson.chapters.map(chapter => shown_during(chapter.span, whole, page.heading(chapter)))
+  words = lesson.cues.map(cue => shown_during(cue.span, whole, page.caption(cue) + countdown(cue)))
+  progress_bar = """
+    <rect y='715' width='0' height='5' fill='#6ea3ff'>
+    <animate attributeName='width' values='0;1280' {whole.timing()}/>
+    </rect>
+    """
+
+  Page {
+    capacity: board.capacity,
+    view,
+    headings: headings.join(""),
+    sprites: tree(lesson, view),
+    words: words.join(""),
+    extras: progress_bar,
+  }.svg()
+}
+
+fn tree(lesson: Timeline, view: View) -> Text {
+  opening = lesson.cues[0].scene
+  var places = view.stage.arrange(opening.figure, Layout {})
+  var sprites = Tracks(view.frame(opening, places))
+  for cue in lesson.cues[1..] {
+    places = view.stage.arrange(cue.scene.figure, places)
+    sprites.advance(view.frame(cue.scene, places), lesson.motion(cue))
+  }
+
+  sprites.svg(view)
+}
+
+// A viewer that doesn't animate shows what comes first, and what comes last stays up at the end.
+fn shown_during(span: Span, whole: Span, content: Str) -> Text {
+  var group = "<g display='{if span.begin == 0 { "inline" } else { "none" }}'>\n{content}"
+  if span.begin > 0 {
+    group.add("<set attributeName='display' to='inline' begin='{span.begin}ms'/>\n")
+  }
+
+  if span.end() < whole.end() {
+    group.add("<set attributeName='display' to='none' begin='{span.end()}ms'/>\n")
+  }
+
+  group + "</g>\n"
+}
+
+fn countdown(cue: Cue) -> Text {
+  if cue.voice is not :question(_) { return "" }
+  """
+    <rect y='576' width='1280' height='6' fill='#d97706'>
+    <animate attributeName='width' values='1280;0' {cue.span.timing()}/>
+    </rect>
+
+    """
+}
