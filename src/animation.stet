@@ -1,6 +1,5 @@
 // Writes a lesson as one SVG that plays by itself.
-import ./frame { View }
-import ./layout { Layout }
+import ./frame { Framer, View }
 import ./page { Page }
 import ./storyboard { Storyboard }
 import ./timeline { Cue, Timeline }
@@ -29,14 +28,9 @@ pub fn draw(board: Storyboard, lesson: Timeline) -> Text {
 }
 
 fn tree(lesson: Timeline, view: View) -> Text {
-  opening = lesson.cues[0].scene
-  var places = view.stage.arrange(opening.figure, Layout {})
-  var sprites = Tracks(view.frame(opening, places))
-  for cue in lesson.cues[1..] {
-    places = view.stage.arrange(cue.scene.figure, places)
-    sprites.advance(view.frame(cue.scene, places), lesson.motion(cue))
-  }
-
+  var framer = Framer(view)
+  var sprites = Tracks(framer.next(lesson.cues[0].scene))
+  for cue in lesson.cues[1..] { sprites.advance(framer.next(cue.scene), lesson.motion(cue)) }
   sprites.svg(view)
 }
 

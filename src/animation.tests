@@ -1,5 +1,6 @@
 import ./btree { Capacity, Side }
 import ./figure { Figure, outline }
+import ./layout { Layout }
 import ./picture { DrawnNode, Picture }
 import ./player { Movie }
 import ./questions

@@ -74,13 +74,24 @@ pub fn View.fit(scenes: [Scene]) -> View {
   View { stage, width, height, leaf_y, row_pitch }
 }
 
+// Frames a lesson's scenes, which have to come in order, since each is arranged to move as little
+// as it can from the one before.
+pub type Framer { view: View, layout: Layout = Layout {} }
+
+pub fn Framer.new(view: View) -> Framer { Framer { view } }
+
+pub fn Framer.next(edit self, scene: Scene) -> Frame {
+  @layout = @view.stage.arrange(scene.figure, @layout)
+  @view.frame(scene, @layout)
+}
+
 fn View.row_y(self, place: Place) -> Int { @leaf_y - place.level * @row_pitch }
 
 fn View.cell_x(self, place: Place, slot: Int) -> Int {
   @stage.boundary(place, slot) + @stage.cell_width / 2
 }
 
-pub fn View.frame(self, scene: Scene, layout: Layout) -> Frame {
+fn View.frame(self, scene: Scene, layout: Layout) -> Frame {
   var frame = Frame()
   focus = scene.focus
   for id, place in layout.places {

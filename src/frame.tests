@@ -4,13 +4,8 @@ import ./script
 fn frames_of(board: storyboard.Storyboard) -> (View, List<Frame>) {
   scenes = board.scenes()
   view = View.fit(scenes)
-  var frames = List<Frame>(), places = Layout {}
-  for scene in scenes {
-    places = view.stage.arrange(scene.figure, places)
-    frames.push(view.frame(scene, places))
-  }
-
-  (view, frames)
+  var framer = Framer(view)
+  (view, scenes.map(scene => framer.next(scene)))
 }
 
 test "a new key waits above the boundary where it belongs, and then takes a cell" {

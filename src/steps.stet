@@ -1,7 +1,6 @@
 // Writes a lesson as slides that the lecturer clicks through. Each cue is one step.
 import ./flipbook { Flipbook }
-import ./frame { View }
-import ./layout { Layout }
+import ./frame { Framer, View }
 import ./page { Page }
 import ./storyboard { Storyboard }
 import ./timeline { Chapter, Timeline }
@@ -44,14 +43,13 @@ pub fn file_names(lesson: Timeline) -> List<Text> {
 pub fn draw<E>(board: Storyboard, lesson: Timeline, save: fn(Str, Str) fails E) {
   view = View.fit(board.scenes())
   count = lesson.cues.size
-  var places = Layout {}, book = Flipbook()
+  var framer = Framer(view), book = Flipbook()
   for index, cue in lesson.cues {
-    places = view.stage.arrange(cue.scene.figure, places)
     slide = Page {
       capacity: board.capacity,
       view,
       headings: page.heading(lesson.chapter_of(cue)),
-      sprites: book.turn(view.frame(cue.scene, places), lesson.motion(cue).length, view),
+      sprites: book.turn(framer.next(cue.scene), lesson.motion(cue).length, view),
       words: page.caption(cue),
       extras: "{controls(index + 1, count)}\n{own_mark}",
     }
