@@ -2,6 +2,7 @@
 import ./frame { Framer, View }
 import ./page { Page }
 import ./storyboard { Storyboard }
+import ./theme { page_height, page_width }
 import ./timeline { Cue, Timeline }
 import ./tracks { Span, Tracks }
 
@@ -12,8 +13,8 @@ pub fn draw(board: Storyboard, lesson: Timeline) -> Text {
     lesson.chapters.map(chapter => shown_during(chapter.span, whole, page.heading(chapter)))
   words = lesson.cues.map(cue => shown_during(cue.span, whole, page.caption(cue) + countdown(cue)))
   progress_bar = """
-    <rect y='715' width='0' height='5' fill='#6ea3ff'>
-    <animate attributeName='width' values='0;1280' {whole.timing()}/>
+    <rect y='{page_height - 5}' width='0' height='5' fill='{theme.progress_fill}'>
+    <animate attributeName='width' values='0;{page_width}' {whole.timing()}/>
     </rect>
     """
 
@@ -51,8 +52,8 @@ fn shown_during(span: Span, whole: Span, content: Str) -> Text {
 fn countdown(cue: Cue) -> Text {
   if cue.voice is not :question(_) { return "" }
   """
-    <rect y='576' width='1280' height='6' fill='#d97706'>
-    <animate attributeName='width' values='1280;0' {cue.span.timing()}/>
+    <rect y='{page.band_top - 4}' width='{page_width}' height='6' fill='{theme.countdown_fill}'>
+    <animate attributeName='width' values='{page_width};0' {cue.span.timing()}/>
     </rect>
 
     """

@@ -2,9 +2,10 @@
 import ./figure { NodeId }
 import ./layout { Layout, Place, Stage }
 import ./storyboard { Scene, Tone }
+import ./theme
 
-// The part of the slide that the tree is scaled to fit.
-pub const area_width = 1200
+// The part of the page that the tree is scaled to fit.
+pub const area_width = theme.inner_width
 const area_height = 470
 
 pub const tile_height = 36

@@ -3,6 +3,7 @@ import ./flipbook { Flipbook }
 import ./frame { Framer, View }
 import ./page { Page }
 import ./storyboard { Storyboard }
+import ./theme { inner_width, margin }
 import ./timeline { Chapter, Timeline }
 
 const contents_name = "contents.svg"
@@ -65,7 +66,7 @@ fn controls(number: Int, count: Size) -> Text {
   back: Text? = if number > 1 { step_name(number - 1, count) } else { none }
   next: Text? = if number < count { step_name(number + 1, count) } else { none }
 
-  var svg = "<text x='40' y='81' font-size='16' fill='#566173'>Step {number} of {count}</text>\n"
+  var svg = "<text x='{margin}' y='81' font-size='16' fill='{theme.faint_ink}'>Step {number} of {count}</text>\n"
   if next is some(target) { svg.add(link_from_anywhere(target)) }
   if back is some(target) { svg.add(button(0, "Back", target)) }
   svg.add(button(1, "Replay", step_name(number, count)))
@@ -85,7 +86,7 @@ fn link_from_anywhere(target: Str) -> Text {
 fn button(slot: Int, label: Str, target: Str) -> Text {
   left = 870 + 94 * slot
   """
-    <a href='{target}'><rect x='{left}' y='63' width='88' height='24' rx='6' fill='#e9edf3'/>
+    <a href='{target}'><rect x='{left}' y='63' width='88' height='24' rx='6' fill='{theme.button_fill}'/>
     <text x='{left + 44}' y='81' font-size='16' text-anchor='middle'>{label}</text></a>
 
     """
@@ -108,6 +109,7 @@ fn keyboard(back: Str, next: Str) -> Text {
 
 const first_row_y = 80
 const row_pitch = 38
+const row_padding = 16
 
 fn contents(lesson: Timeline) -> Text {
   var rows = ""
@@ -115,19 +117,10 @@ fn contents(lesson: Timeline) -> Text {
     rows.add(contents_row(lesson, chapter, first_row_y + index * row_pitch))
   }
 
-  // Without a height, a browser would shrink a tall page to fit its window, and not scroll it.
-  height = max(720, first_row_y + lesson.chapters.size * row_pitch + 32)
-  size = if height > 720 {
-    " width='100%' height='{height}' preserveAspectRatio='xMidYMin'"
-  } else {
-    ""
-  }
-
+  height = max(theme.page_height, first_row_y + lesson.chapters.size * row_pitch + 32)
   """
-    <svg xmlns='http://www.w3.org/2000/svg' viewBox='0 0 1280 {height}'{size} font-family='Helvetica, Arial, sans-serif' font-size='22' fill='#16202e'>
-    <title>Contents</title>
-    <rect width='1280' height='{height}' fill='#fcfcfa'/>
-    <text x='40' y='54' font-size='34' font-weight='bold'>Contents</text>
+    {page.opening("Contents", height, font_size: 22)}
+    <text x='{margin}' y='54' font-size='34' font-weight='bold'>Contents</text>
     {rows}{own_mark}
     </svg>
 
@@ -137,18 +130,18 @@ fn contents(lesson: Timeline) -> Text {
 fn contents_row(lesson: Timeline, chapter: Chapter, top: Int) -> Text {
   first = lesson.cues_before(chapter.span.begin)
   baseline = top + 25
-  var fill: Str = "#e9edf3", question = ""
+  var fill: Str = theme.button_fill, question = ""
   for cue in lesson.cues[first..lesson.cues_before(chapter.span.end())] {
     :question(number) = cue.voice else continue
-    fill = "#ffe58a"
+    fill = theme.question_fill
     question = "<text x='880' y='{baseline}'>Question {number}</text>\n"
   }
 
   """
     <a href='{step_name(first + 1, lesson.cues.size)}'>
-    <rect x='40' y='{top}' width='1200' height='34' rx='6' fill='{fill}'/>
-    <text x='56' y='{baseline}' font-weight='bold'>{page.escaped(chapter.title)}<tspan dx='14' font-weight='normal' fill='#566173'>{chapter.counter}</tspan></text>
-    {question}<text x='1224' y='{baseline}' text-anchor='end'>Step {first + 1}</text>
+    <rect x='{margin}' y='{top}' width='{inner_width}' height='34' rx='6' fill='{fill}'/>
+    <text x='{margin + row_padding}' y='{baseline}' font-weight='bold'>{page.escaped(chapter.title)}<tspan dx='14' font-weight='normal' fill='{theme.faint_ink}'>{chapter.counter}</tspan></text>
+    {question}<text x='{margin + inner_width - row_padding}' y='{baseline}' text-anchor='end'>Step {first + 1}</text>
     </a>
 
     """

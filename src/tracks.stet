@@ -4,6 +4,7 @@
 // This builds plain text because Html takes no values in SMIL's attributes. Only numbers and fixed
 // names go into it.
 import ./frame { Frame, Point, Pose, Sprite, View, clearance, node_height, tile_height }
+import ./theme
 
 // A stretch of time, in milliseconds from the start of the lesson.
 pub data Span { begin: Int, length: Int }
@@ -215,7 +216,7 @@ fn Track.shape(self, sprite: Sprite, reach: Int, view: View) -> Text {
       width = view.stage.cell_width - 4
       """
         <rect x='{-width / 2}' y='{-tile_height / 2}' width='{width}' height='{tile_height}' rx='5'/>
-        <text class='key' y='7' fill='#16202e' stroke='none'>{key}</text>
+        <text class='key' y='7' fill='{theme.ink}' stroke='none'>{key}</text>
         """
     }
   }
