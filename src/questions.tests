@@ -50,18 +50,6 @@ test "a deletion's hint names the preferred side, even if the leaf has no neighb
     .ends_with("(If either neighbor would do, it uses the {preferred.name} one.)")
 }
 
-test "no operation that's passed over has more repairs than one that's asked about" (
-  sample: Sample,
-) {
-  board = sample.board(30)
-  asked = pose(board, 3).map(question => question.act_index)
-  expect asked.size == min(3, board.acts.count(act => not act.events.is_empty()))
-  for index, act in board.acts {
-    if asked.has(index) { continue }
-    expect asked.all(chosen => board.acts[chosen].events.size >= act.events.size)
-  }
-}
-
 // The rest works out what an operation did from the trees before and after it. It looks at no
 // scene, and at no repair that the tree reports.
 

@@ -34,12 +34,7 @@ spec fn movement(wishes: [Wish], lefts: [Int], count: Int) -> Int {
 
 // The row has to be between 0 and `room`, unless that's none. Returns each thing's left edge.
 pub fn settle(wishes: [Wish], gap: Size, room: Int?) -> List<Int> {
-  claim result.size == wishes.size
-  claim every index in 1..result.size {
-    result[index - 1] + wishes[index - 1].width + gap <= result[index]
-  }
-
-  // It stays between the walls, and no other arrangement moves less.
+  // The row fits, and no other arrangement moves less.
   claim fits(wishes, gap, room, result)
   claim every other: List<Int> {
     if fits(wishes, gap, room, other) {
