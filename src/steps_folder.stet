@@ -42,7 +42,12 @@ pub fn save(path: Path, board: Storyboard, lesson: Timeline) {
   _lock = folder.lock()
 
   left_over = check_whole_folder(folder, steps.file_names(lesson))
-  replace_slides(folder, board, lesson, left_over)
+
+  // A long lesson takes a while to write, so these check each name again when its turn comes.
+  save_slides(folder, board, lesson)
+  for name in left_over {
+    remove_slide(folder, name) catch cause { fail Failure.unfinished(cause) }
+  }
 }
 
 // Refuses the folder if the run would touch a file that isn't the program's. Returns the earlier
@@ -58,40 +63,40 @@ fn check_whole_folder(folder: io.Folder, new_names: [Text]) -> List<Text> {
   left_over
 }
 
-// A long lesson takes a while to write, so each name is checked again when its turn comes.
-fn replace_slides(folder: io.Folder, board: Storyboard, lesson: Timeline, left_over: [Text]) {
+fn save_slides(folder: io.Folder, board: Storyboard, lesson: Timeline) {
+  claim if fails and io.Folder.save returned _ { fails Failure.unfinished(_) }
+
   var has_saved_any = false
-  {
-    steps.draw(board, lesson, (name, svg) => {
-      save_slide(folder, name, svg)
-      has_saved_any = true
-    })
-
-    for name in left_over { remove_slide(folder, name) }
-  } catch e {
-    cause: Failure = match e {
-      Failure(failure) => failure
-      io.Error(error) => :write_failed("{error}")
-    }
-
+  steps.draw(board, lesson, (name, svg) => {
+    save_slide(folder, name, svg)
+    has_saved_any = true
+  }) catch cause {
     fail if has_saved_any { cause.marked_unfinished() } else { cause }
   }
 }
 
 fn save_slide(folder: io.Folder, name: Str, svg: Str) {
-  earlier = folder.stat(name)
-  refuse_others_files(folder, [name])
-  folder.save(name, svg) catch e {
-    // A save can fail with its file already in place. If there's no telling, assume that it is.
-    is_in_place = (folder.stat(name) != earlier) catch _ { true }
-    cause = Failure.write_failed("{e}")
-    fail if is_in_place { cause.marked_unfinished() } else { cause }
+  {
+    earlier = folder.stat(name)
+    refuse_others_files(folder, [name])
+    folder.save(name, svg) catch e {
+      // A save can fail with its file already in place. If there's no telling, assume that it is.
+      is_in_place = (folder.stat(name) != earlier) catch _ { true }
+      if is_in_place { fail Failure.unfinished(:write_failed("{e}")) }
+      fail e
+    }
+  } catch io.Error(e) {
+    fail Failure.write_failed("{e}")
   }
 }
 
 fn remove_slide(folder: io.Folder, name: Str) {
-  refuse_others_files(folder, [name])
-  folder.remove(name)
+  {
+    refuse_others_files(folder, [name])
+    folder.remove(name)
+  } catch io.Error(e) {
+    fail Failure.write_failed("{e}")
+  }
 }
 
 fn refuse_others_files(folder: io.Folder, names: [Text]) {
