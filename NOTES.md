@@ -60,7 +60,8 @@ These are the ones that neither SPEC.md nor README.md gives.
 
 ### Refusals and failures
 - The options are checked first, then the list, and then the files that would be replaced. A run
-  that's refused for any of those creates and changes nothing.
+  that's refused for any of those creates and changes nothing. But a file of hers that takes a
+  slide's name during a run stops it there, with 2.
 - `--out` is also refused with 2 if it names a plain file that can't be read, or the pipe or device
   that FILE names.
 - Under a slide's name, a symbolic link to a slide is refused with 2, and so is a file that can't be
