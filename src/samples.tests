@@ -1,6 +1,6 @@
 // Lessons, mostly generated, for the tests of several modules.
 import random
-import ./btree { Capacity, Side }
+import ./btree { Side }
 import ./questions { Question }
 import ./script { Operation, Script, Verb }
 import ./storyboard { Storyboard }
